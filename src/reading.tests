@@ -1,0 +1,69 @@
+// Shows each card as its name and fields, between bars.
+fn cards(text: Str) -> List<Text> {
+  read(text).cards.map(card => "{card.name}|{card.fields.join("|")}")
+}
+
+test "one card in each form" {
+  text = each(
+    "GRID    7               1.5     -2.-3   3.",
+    "GRID           7             1.5   -2.-3      3.\r\n",
+    "grid\t7\t\t1.5\t-2.-3\t3.",
+    "GRID, 7,,1.5,-2.-3,3.,,,,,,,",
+    "GRID*   7                               1.5             -2.-3\n*       3.",
+    "GRID*   7                               1.5             -2.-3           *G7\n*G7     3.",
+    "GRID*,7,,1.5,-2.-3,*G7\n*G7,3.",
+    "\u{FEFF}GRID,7,,1.5,-2.-3,3. $ a remark, with a comma",
+  )
+
+  expect cards(text) == ["GRID|7||1.5|-2.-3|3."]
+}
+
+expect cards("GRID    12345678       01.234567-1.23456") == ["GRID|12345678|0|1.234567|-1.23456"]
+
+test "a continuation starts a new row, however short the line above it is" {
+  text = each(
+    "MAT1    1       2.\n        3.",
+    "MAT1    1       2.\n+       3.",
+    "MAT1    1       2.\n$ a remark\n\n+       3.",
+    "MAT1    1       2.                                                      +M1\n+m1     3.",
+    "MAT1,1,2.\n,3.",
+    "MAT1,1,2.\n*       3.",
+    "MAT1*   1               2.\n*\n*       3.",
+    "MAT1*   1               2.\n+       3.",
+  )
+
+  expect cards(text) == ["MAT1|1|2.|||||||3."]
+}
+
+expect cards("PBAR,1\n+\n+,2.") == ["PBAR|1||||||||||||||||2."]
+
+test "only the bulk data is read" {
+  text = "SOL 101\nCEND\n$ note\nLOAD = 1\nbegin  bulk $ here\nGRID,1\nENDDATA 5e1f\nGRID,2\n"
+  expect cards(text) == ["GRID|1"]
+  expect read(text).skipped_lines == 4
+}
+
+test "comments stay with their cards, whatever their encoding" {
+  listing = read(concat(["$ first\nMAT1,1 $inline\n$ inner\n,2.\nGRID,1\n  $ 20", [0xB0], "C\n"]))
+  expect listing.cards[0].comments.map(comment => comment.text.utf8_lossy())
+    == ["$ first", "$ inline", "$ inner"]
+  expect listing.cards[1].comments.is_empty()
+  expect listing.closing_comments == [Comment { line: 6, text: concat(["$ 20", [0xB0], "C"]) }]
+}
+
+test "a line that can't be read for certain is refused" {
+  line = each(
+    "+A      1.",
+    "GRID,1,,,,,,,,9.",
+    "GRID,1,,,,,,,,+A\nGRID,2",
+    "GRID*   1                               1.              1.23456789012345+12",
+    "GRID,1,,,,,,,,+A,9.",
+    "GRID*   1                               1.              1.23456789012345678",
+    "GRID    1                                                               +A      9.",
+    "GRID    1       é",
+  )
+
+  expect read("MAT1,1\n{line}") fails Problem { line: 2, .. }
+}
+
+expect read("$ note\n        1.") fails Problem { line: 2, message: "this line continues no card" }
