@@ -1,0 +1,56 @@
+// Lays a card's fields out in lines, as narrow as they can be without losing a digit.
+import ./columns { Width }
+import ./numbers
+
+// A card's fields as they'll be written. With no width, they're too long for any columns.
+type Layout { width: Width?, fields: List<Text> }
+
+// A field is only respelled if it doesn't fit as its author wrote it.
+fn spell(field: Str, width: Width) -> Text {
+  if field.size <= width.characters { return field }
+  numbers.parse(field)?.shortest() else field
+}
+
+fn fits(field: Str, width: Width) -> Bool { spell(field, width).size <= width.characters }
+
+fn lay_out(fields: [Text]) -> Layout {
+  width: Width? = if fields.all(field => fits(field, :narrow)) {
+    :narrow
+  } else if fields.all(field => fits(field, :wide)) {
+    :wide
+  } else {
+    none
+  }
+
+  Layout { width, fields: fields.map(field => spell(field, width else :wide)) }
+}
+
+// Returns a card's lines, each with its line break.
+pub fn card(name: Str, fields: [Text]) -> Text {
+  layout = lay_out(fields)
+  width = layout.width else :wide
+  (first_head, next_head) = if width is :narrow { (copy name, "+") } else { ("{name}*", "*") }
+
+  // A continuation always has a marker, since a solver skips a line that's all blank.
+  var text = ""
+  for row in layout.fields.chunks(width.per_line) {
+    head = if text.is_empty() { first_head[..] } else { next_head }
+    line = if layout.width is none {
+      "{head},{row.join(",")}"
+    } else {
+      in_columns(head, row, width)
+    }
+
+    text.add("{line.trim_end()}\n")
+  }
+
+  // Wide lines come in pairs.
+  if width is :wide and fields.size.ceil_div(width.per_line) % 2 == 1 { text.add("*\n") }
+  text
+}
+
+fn in_columns(head: Str, row: [Text], width: Width) -> Text {
+  var line = head.pad_end(columns.name_end)
+  for field in row { line.add(field.pad_end(width.characters)) }
+  line
+}
