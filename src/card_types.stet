@@ -1,0 +1,119 @@
+// The card types that can be joined, and which of their fields hold identifiers. Any other card is
+// refused, since it might hold a reference that would go stale.
+import ./ids { Kind }
+
+// What a field may hold. A slot with a target reads a positive integer there as a reference.
+pub table Slot      | target: Kind? = none | expected: Str {
+  number            | none                 | "a number"
+  any_value         | none                 | "a number or a word"
+  unused            | none                 | "blank"
+  zero              | none                 | "blank or 0"
+  point             | Kind.point           | "a point's number"
+  optional_point    | Kind.point           | "a point's number, 0 or blank"
+  // A point, or else the first part of a vector.
+  orientation       | Kind.point           | "a point's number, or a vector of reals"
+  // If it's blank, the property has the element's own number.
+  property          | Kind.property        | "a property's number"
+  material          | Kind.material        | "a material's number"
+  optional_material | Kind.material        | "a material's number, 0, -1 or blank"
+  frame             | Kind.frame           | "a coordinate system's number, 0 or blank"
+  frame_or_flag     | Kind.frame           | "a coordinate system's number, 0, -1 or blank"
+  frame_or_angle    | Kind.frame           | "a coordinate system's number, or a real angle"
+}
+
+// What may follow a card's fixed fields.
+pub type Tail =
+  | nothing
+  | values  // any number of values
+  | plies   // any number of `ply`
+  | points  // a list of points, in which THRU may stand between two
+  | points_then_reals
+
+fn many(count: Size, slot: Slot) -> List<Slot> { List.filled(count, slot) }
+
+const grid: List<Slot> = [:frame, :number, :number, :number, :frame_or_flag, :number, :zero]
+const axes: List<Slot> = many(1, :frame) + many(9, :number)
+
+const bar: List<Slot> =
+  [:property, :point, :point, :orientation, :number, :number, :any_value] + many(8, :number)
+
+const bush: List<Slot> = [
+  :property,
+  :point,
+  :optional_point,
+  :orientation,
+  :number,
+  :number,
+  :frame,
+  :number,
+  :frame_or_flag,
+] + many(3, :number)
+
+const mass: List<Slot> =
+  [:point, :frame_or_flag, :number, :number, :number, :number, :unused] + many(6, :number)
+
+const shell_section: List<Slot> = [
+  :optional_material,
+  :number,
+  :optional_material,
+  :number,
+  :optional_material,
+]
+  + many(4, :number)
+  + [:optional_material]
+
+const solid_section: List<Slot> = [:material, :frame_or_flag] + many(4, :any_value)
+const restraints: List<Slot> = [:point, :number, :number, :optional_point, :number, :number]
+const point_load: List<Slot> = [:point, :frame] + many(4, :number)
+
+pub const ply: List<Slot> = [:optional_material, :number, :number, :any_value]
+
+fn shell(corners: Size) -> List<Slot> {
+  many(1, :property)
+    + many(corners, :point)
+    + [:frame_or_angle, :number]
+    + many(5 - corners, :unused)
+    + many(corners + 1, :number)
+}
+
+fn solid(corners: Size, edges: Size) -> List<Slot> {
+  many(1, :property) + many(corners, :point) + many(edges, :optional_point)
+}
+
+// A card's first field is the identifier that it defines. The slots are for the fields after that.
+pub table CardType | defines: Kind | slots: List<Slot>   | tail: Tail = :nothing {
+  grid             | :point        | grid
+  cord2r           | :frame        | axes
+  cord2c           | :frame        | axes
+  cord2s           | :frame        | axes
+  crod             | :element      | [:property, :point, :point]
+  cbar             | :element      | bar
+  cbeam            | :element      | bar
+  cbush            | :element      | bush
+  ctria3           | :element      | shell(3)
+  cquad4           | :element      | shell(4)
+  ctetra           | :element      | solid(4, 6)
+  cpenta           | :element      | solid(6, 9)
+  chexa            | :element      | solid(8, 12)
+  conm2            | :element      | mass
+  rbe2             | :element      | [:point, :number]   | :points_then_reals
+  prod             | :property     | [:material, :number, :number, :number, :number]
+  pbar             | :property     | [:material]         | :values
+  pbarl            | :property     | [:material]         | :values
+  pbeam            | :property     | [:material]         | :values
+  pbeaml           | :property     | [:material]         | :values
+  pbush            | :property     | []                  | :values
+  pshell           | :property     | shell_section
+  pcomp            | :property     | many(7, :any_value) | :plies
+  psolid           | :property     | solid_section
+  mat1             | :material     | many(10, :number) + [:frame]
+  mat8             | :material     | many(18, :number)
+  spc              | :constraint   | restraints
+  spc1             | :constraint   | [:number]           | :points
+  force            | :load         | point_load
+  moment           | :load         | point_load
+  grav             | :load         | many(1, :frame) + many(5, :number)
+}
+
+pub fn CardType.title(self) -> Text { @name.upper_ascii() }
+pub fn CardType.from_title(title: Str) -> CardType? { CardType.from_name(title.lower_ascii()) }

@@ -1,0 +1,170 @@
+// Tells a card's references from its values, by the table of card types.
+import ./card_types { CardType, Slot }
+import ./ids { Id, IdNumber, Kind }
+import ./numbers
+import ./reading { Comment, Problem, RawCard }
+
+// A value is kept as it was spelled, and is empty if the field is blank.
+pub type Field = value(Text) | reference(Id)
+
+// `fields` are those after the identifier.
+pub data Card {
+  card_type: CardType,
+  id: Id,
+  fields: List<Field>,
+  line: Int,
+  comments: List<Comment>,
+}
+
+pub fn Field.text(self) -> Text {
+  match self {
+    :value(text) => text
+    :reference(id) => "{id.number}"
+  }
+}
+
+pub fn parse_id(kind: Kind, text: Str) -> Id? {
+  Id { kind, number: try IdNumber.of(try text.to_int()) }
+}
+
+// Returns a card's type and the identifier that it defines.
+pub fn identify(raw: RawCard) -> (CardType, Id) {
+  card_type = CardType.from_title(raw.name) else fail Problem {
+    line: raw.line,
+    message: "{raw.name} isn't in the table of card types, so its references can't be renumbered",
+  }
+
+  id = parse_id(card_type.defines, field_at(raw, 0))
+    else fail wrong_field(raw, 0, "a number from 1 to {ids.max_number}")
+
+  (card_type, id)
+}
+
+// `points` has the numbers of all the deck's points, in order.
+pub fn parse(raw: RawCard, points: [IdNumber]) -> Card {
+  (card_type, id) = identify(raw)
+  var fields = List<Field>()
+  for index, slot in card_type.slots { fields.push(parse_field(raw, index + 1, slot, id)) }
+
+  start = min(card_type.slots.size + 1, raw.fields.size)
+  match card_type.tail {
+    :nothing => for at in start..raw.fields.size { _ = parse_field(raw, at, :unused, id) }
+    :values => for at in start..raw.fields.size {
+      fields.push(parse_field(raw, at, :any_value, id))
+    }
+    :plies => for at in start..raw.fields.size {
+      fields.push(parse_field(raw, at, card_types.ply[(at - start) % card_types.ply.size], id))
+    }
+    :points => fields.append(parse_points(raw, start, raw.fields.size, points))
+    :points_then_reals => {
+      end = start
+        + (raw.fields[start..].find_where(text => is_real(text)) else raw.fields.size - start)
+      fields.append(parse_points(raw, start, end, points))
+      if raw.fields[end..].any(text => text != "" and not is_real(text)) {
+        fail Problem { line: raw.line, message: "{raw.name}: only reals may follow the points" }
+      }
+
+      for text in raw.fields[end..] { fields.push(:value(text)) }
+    }
+  }
+
+  while fields.last() == Field.value("") { _ = fields.pop() }
+  Card { card_type, id, fields, line: raw.line, comments: raw.comments }
+}
+
+fn field_at(raw: RawCard, at: Size) -> Str {
+  if at < raw.fields.size { raw.fields[at] } else { "" }
+}
+
+// Counts fields as the card manuals do, with the name as field 1 and ten to a row.
+fn wrong_field(raw: RawCard, at: Size, expected: Str) -> Problem {
+  row = if at < 8 { "" } else { " of row {at / 8 + 1}" }
+  text = field_at(raw, at)
+  found = if text.is_empty() { "blank" } else { "\"{text}\"" }
+  Problem {
+    line: raw.line,
+    message: "{raw.name}: field {at % 8 + 2}{row} should be {expected}, but is {found}",
+  }
+}
+
+fn parse_field(raw: RawCard, at: Size, slot: Slot, own: Id) -> Field {
+  text = field_at(raw, at)
+
+  // This is spelled out, since the element and the property may not get the same new number.
+  if slot is :property and text.is_empty() {
+    return :reference(Id { kind: :property, number: own.number })
+  }
+
+  if slot.target is some(kind) and parse_id(kind, text) is some(id) {
+    // In `1, 0, 0` the 1 could be a point or the start of a vector.
+    is_unclear =
+      slot is :orientation and (field_at(raw, at + 1) != "" or field_at(raw, at + 2) != "")
+    if not is_unclear { return :reference(id) }
+  }
+
+  if not allows_value(slot, text) { fail wrong_field(raw, at, slot.expected) }
+  :value(text)
+}
+
+// Says what a slot may hold other than a reference.
+fn allows_value(slot: Slot, text: Str) -> Bool {
+  is_absent = text.is_empty() or text.to_int() == 0
+  match slot {
+    :number => text.is_empty() or numbers.parse(text) is not none
+    :any_value => text.is_empty() or numbers.parse(text) is not none or is_word(text)
+    :unused => text.is_empty()
+    :point | :property | :material => false
+    :zero | :optional_point | :frame => is_absent
+    :optional_material | :frame_or_flag => is_absent or text.to_int() == -1
+    :orientation | :frame_or_angle => is_absent or is_real(text)
+  }
+}
+
+fn is_real(text: Str) -> Bool { numbers.parse(text)?.is_integer == false }
+
+fn is_word(text: Str) -> Bool {
+  text.bytes is [first, ..]
+    and first.is_letter()
+    and text.bytes.all(byte => byte.is_letter() or byte.is_digit())
+}
+
+fn parse_points(raw: RawCard, start: Size, end: Size, points: [IdNumber]) -> List<Field> {
+  listed = point_list(raw.fields[start..end], points) catch BadList(bad) {
+    fail Problem { line: raw.line, message: "{raw.name}: {bad.message}" }
+  }
+
+  listed.map(id => Field.reference(id))
+}
+
+pub data BadList { message: Text }
+
+// Reads a list such as `1 2 10 THRU 20`. A range stands for those of the deck's `points` that are
+// in it. It can't stay a range, since it would lose renumbered points and gain other decks'.
+pub fn point_list(fields: [Text], points: [IdNumber]) -> List<Id> {
+  words = fields.filter(field => not field.is_empty())
+  var listed = List<Id>(), at = 0
+  while at < words.size {
+    first = listed_point(words[at])
+    if at + 2 < words.size and words[at + 1].equals_no_case_ascii("THRU") {
+      last = listed_point(words[at + 2])
+      low = points.partition_point(number => number < first.number)
+      high = points.partition_point(number => number <= last.number)
+      if low >= high {
+        fail BadList { message: "this deck has no points in {first.number} THRU {last.number}" }
+      }
+
+      for number in points[low..high] { listed.push(Id { kind: :point, number }) }
+      at += 3
+    } else {
+      listed.push(first)
+      at += 1
+    }
+  }
+
+  if listed.is_empty() { fail BadList { message: "it lists no points" } }
+  listed
+}
+
+fn listed_point(word: Str) -> Id {
+  parse_id(:point, word) else fail BadList { message: "\"{word}\" should be a point's number" }
+}

@@ -1,0 +1,20 @@
+// The identifiers that cards define and refer to.
+
+pub const max_number = 99_999_999  // The largest that fits a narrow field.
+pub type IdNumber = Int where 1 <= it <= max_number
+
+// Each kind is numbered by itself, so point 1 and element 1 don't collide. Several cards may add
+// to one set, but anything else is defined by just one.
+pub table Kind | noun: Str = name | is_set: Bool = false {
+  point
+  element
+  property
+  material
+  frame        | "coordinate system"
+  load         | "load set"       | true
+  constraint   | "constraint set" | true
+}
+
+pub data Id { kind: Kind, number: IdNumber }
+
+pub fn Id.describe(self) -> Text { "{@kind.noun} {@number}" }
