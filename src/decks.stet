@@ -1,0 +1,57 @@
+// One team's model, checked to be complete in itself.
+import ./cards { Card }
+import ./ids { Id, IdNumber }
+import ./reading { Comment, Problem }
+
+pub type Deck {
+  pub readonly name: Text,
+  pub readonly cards: List<Card>,
+  // Where in `cards` each identifier is first defined.
+  pub readonly definitions: Map<Id, Size>,
+  pub readonly closing_comments: List<Comment>,
+  pub readonly skipped_lines: Int,
+}
+
+pub fn parse(name: Str, file: [u8]) -> Deck {
+  listing = reading.read(file)
+  if listing.cards.is_empty() { fail Problem { line: 1, message: "there are no cards" } }
+
+  var definitions = Map<Id, Size>(), points = List<IdNumber>()
+  for at, raw in listing.cards {
+    (_, id) = cards.identify(raw)
+    if definitions.get(id) is some(first) {
+      if id.kind.is_set { continue }
+      message = "{id.describe()} is already defined on line {listing.cards[first].line}"
+      fail Problem { line: raw.line, message }
+    }
+
+    definitions[id] = at
+    if id.kind is :point { points.push(id.number) }
+  }
+
+  points.sort()
+  var parsed = List<Card>()
+  for raw in take listing.cards {
+    card = cards.parse(raw, points)
+    check_references(card, definitions)
+    parsed.push(card)
+  }
+
+  Deck {
+    name,
+    cards: parsed,
+    definitions,
+    closing_comments: listing.closing_comments,
+    skipped_lines: listing.skipped_lines,
+  }
+}
+
+// A reference to nothing could come to lead to something of another deck's.
+fn check_references(card: Card, definitions: Map<Id, Size>) {
+  for field in card.fields {
+    if field is :reference(id) and not definitions.has(id) {
+      message = "{card.card_type.title()} {card.id.number} refers to {id.describe()}, which this deck doesn't define"
+      fail Problem { line: card.line, message }
+    }
+  }
+}

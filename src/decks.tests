@@ -1,0 +1,31 @@
+test "a card may refer to one further down" {
+  deck = parse("legs", "CROD,1,1,1,2\nGRID,2\nGRID,1\nPROD,1,1\nMAT1,1\n")
+  expect deck.definitions.size == 5
+}
+
+test "several cards may add to one set" {
+  deck = parse("legs", "GRID,1\nSPC1,1,1,1\nSPC,1,1,2\nFORCE,1,1\nGRAV,1\n")
+  expect deck.cards.size == 5
+  expect deck.definitions.size == 3
+}
+
+test "two cards can't define one element, even if their types differ" {
+  expect parse("legs", "GRID,1\nCONM2,5,1\nRBE2,5,1,1,1\n") fails Problem {
+    line: 3,
+    message: "element 5 is already defined on line 2",
+  }
+}
+
+test "a reference to nothing is refused" {
+  expect parse("legs", "GRID,7\nCONM2,5,7,7\n") fails Problem {
+    line: 2,
+    message: "CONM2 5 refers to coordinate system 7, which this deck doesn't define",
+  }
+
+  expect parse("legs", "GRID,1\nGRID,2\nCROD,5,,1,2\n") fails Problem {
+    line: 3,
+    message: "CROD 5 refers to property 5, which this deck doesn't define",
+  }
+}
+
+expect parse("legs", "$ nothing yet\n") fails Problem { line: 1, message: "there are no cards" }
