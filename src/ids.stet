@@ -18,3 +18,6 @@ pub table Kind | noun: Str = name | is_set: Bool = false {
 pub data Id { kind: Kind, number: IdNumber }
 
 pub fn Id.describe(self) -> Text { "{@kind.noun} {@number}" }
+
+// Something in one of the decks. They're counted from 0, in the order that they were given.
+pub data Item { deck: Size, id: Id }
