@@ -1,0 +1,58 @@
+import ./decks
+import ./ids { Id }
+
+const strut = "$ a strut\nGRID,1\nGRID,2,,1.2345678\nCROD,1,,1,2\nPROD,1,1,.5\nMAT1,1,7.+10\nSPC1,1,3,1,THRU,9\n"
+const ballast = "GRID,2\nGRID,3\nCONM2,1,2,,9.\nPBUSH,5\n$ the end\n"
+
+fn assembly(joins: Map<Item, Item>) -> Assembly {
+  Assembly.new([decks.parse("ballast", ballast), decks.parse("strut", strut)], joins)
+}
+
+test "references follow what was renumbered" {
+  expect joined_deck(assembly(Map())).utf8() == """
+    BEGIN BULK
+    $
+    $ ---- ballast ----
+    GRID    2
+    GRID    3
+    CONM2   1       2               9.
+    PBUSH   5
+    $ the end
+    $
+    $ ---- strut ----
+    $ a strut
+    GRID    1
+    GRID*   4                               1.2345678
+    *
+    CROD    2       1       1       4
+    PROD    1       1       .5
+    MAT1    1       7.+10
+    SPC1    1       3       1       4
+    ENDDATA
+
+    """
+}
+
+test "a joined point is left out, and the map says what took its place" {
+  dropped = Item { deck: 1, id: Id { kind: :point, number: 1 } }
+  kept = Item { deck: 0, id: Id { kind: :point, number: 3 } }
+  joined = assembly(Map.of_pairs([(dropped, kept)]))
+
+  deck = joined_deck(joined)
+  expect deck.contains("$ a strut\nGRID*   4 ")
+  expect deck.contains("CROD    2       1       3       4\n")
+  expect renumbering_map(joined) == """
+    deck,kind,old,new,change,joined_deck,joined_old
+    ballast,point,2,2,kept,,
+    ballast,point,3,3,kept,,
+    ballast,element,1,1,kept,,
+    ballast,property,5,5,kept,,
+    strut,point,1,3,joined,ballast,3
+    strut,point,2,4,renumbered,,
+    strut,element,1,2,renumbered,,
+    strut,property,1,1,kept,,
+    strut,material,1,1,kept,,
+    strut,constraint,1,1,kept,,
+
+    """
+}
