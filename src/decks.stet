@@ -1,5 +1,6 @@
 // One team's model, checked to be complete in itself.
 import ./cards { Card }
+import ./faces
 import ./ids { Id, IdNumber }
 import ./reading { Comment, Problem }
 
@@ -8,6 +9,7 @@ pub type Deck {
   pub readonly cards: List<Card>,
   // Where in `cards` each identifier is first defined.
   pub readonly definitions: Map<Id, Size>,
+  pub readonly faces: Map<Text, Set<Id>>,
   pub readonly closing_comments: List<Comment>,
   pub readonly skipped_lines: Int,
 }
@@ -30,17 +32,21 @@ pub fn parse(name: Str, file: [u8]) -> Deck {
   }
 
   points.sort()
-  var parsed = List<Card>()
+  var parsed = List<Card>(), declared = Map<Text, Set<Id>>()
   for raw in take listing.cards {
     card = cards.parse(raw, points)
     check_references(card, definitions)
+    add_faces(edit declared, card.comments, points, definitions)
     parsed.push(card)
   }
+
+  add_faces(edit declared, listing.closing_comments, points, definitions)
 
   Deck {
     name,
     cards: parsed,
     definitions,
+    faces: declared,
     closing_comments: listing.closing_comments,
     skipped_lines: listing.skipped_lines,
   }
@@ -53,5 +59,25 @@ fn check_references(card: Card, definitions: Map<Id, Size>) {
       message = "{card.card_type.title()} {card.id.number} refers to {id.describe()}, which this deck doesn't define"
       fail Problem { line: card.line, message }
     }
+  }
+}
+
+// Several lines may add to one face.
+fn add_faces(
+  edit declared: Map<Text, Set<Id>>,
+  comments: [Comment],
+  points: [IdNumber],
+  definitions: Map<Id, Size>,
+) {
+  for comment in comments {
+    if not faces.is_declaration(comment) { continue }
+
+    face = faces.parse(comment, points)
+    if face.points.first_where(id => not definitions.has(id)) is some(id) {
+      message = "face {face.name} has {id.describe()}, which this deck doesn't define"
+      fail Problem { line: comment.line, message }
+    }
+
+    declared.get_or_insert(face.name, Set()).extend(face.points)
   }
 }

@@ -29,3 +29,28 @@ test "a reference to nothing is refused" {
 }
 
 expect parse("legs", "$ nothing yet\n") fails Problem { line: 1, message: "there are no cards" }
+
+const points = "GRID,1\nGRID,2\nGRID,5\nGRID,9\n"
+
+fn face(comments: Str) -> List<Int>? {
+  parse("legs", "{comments}\n{points}").faces.get("top")?.map(id => Int(id.number))
+}
+
+test "several lines may add to a face" {
+  expect face("$FACE top 9 $ the corner\n$FACE,top,2,THRU,7\n$FACE top 9") == [9, 2, 5]
+  expect parse("legs", "{points}ENDDATA\n$FACE top 1").faces.has("top")
+}
+
+test "other comments declare no face" {
+  expect face(each("$ FACE top 1", "$FACES top 1", "$Face top 1", "MAT1,1 $FACE top 1")) is none
+}
+
+test "a face needs a name and points of its own deck" {
+  expect face(
+    each("$FACE", "$FACE 1 2", "$FACE a=b 1", "$FACE top", "$FACE top one")
+  ) fails Problem { line: 1, .. }
+  expect face("$FACE top 1 3") fails Problem {
+    line: 1,
+    message: "face top has point 3, which this deck doesn't define",
+  }
+}

@@ -1,7 +1,8 @@
 // The two files that a run writes.
 import csv
 import ./assemblies { Assembly }
-import ./ids { Item, Kind }
+import ./faces
+import ./ids { Item }
 import ./reading { Comment }
 import ./writing
 
@@ -18,6 +19,12 @@ pub fn joined_deck(assembly: Assembly) -> List<u8> {
     }
 
     add_comments(edit file, deck.closing_comments)
+
+    // The faces are declared afresh, so that the joined deck can be mated in its turn.
+    for name, points in deck.faces {
+      new_points = points.map(id => assembly.new_id(Item { deck: index, id }))
+      file.extend(faces.write("{deck.name}:{name}", new_points))
+    }
   }
 
   file.extend("ENDDATA\n")
@@ -26,6 +33,7 @@ pub fn joined_deck(assembly: Assembly) -> List<u8> {
 
 fn add_comments(edit file: List<u8>, comments: [Comment]) {
   for comment in comments {
+    if faces.is_declaration(comment) { continue }
     file.extend(comment.text)
     file.push('\n')
   }

@@ -56,3 +56,16 @@ test "a joined point is left out, and the map says what took its place" {
 
     """
 }
+
+test "faces are renumbered too, and long ones take several lines" {
+  var panel = "$FACE rim 1 THRU 99\n"
+  for number in 1..=60 { panel.add("GRID,{number}\n") }
+  joined =
+    joined_deck(Assembly.new([decks.parse("ballast", ballast), decks.parse("panel", panel)], Map()))
+
+  expect joined.contains("\n$FACE panel:rim 1 61 62 4 5 ")
+  expect joined.split('\n').all(line => line.size <= 80)
+  faces_read_back = decks.parse("joined", joined).faces
+  expect faces_read_back.keys() == ["panel:rim"]
+  expect faces_read_back["panel:rim"].size == 60
+}

@@ -1,0 +1,50 @@
+// Mating faces. A deck names one in a comment, `$FACE top 1 2 10 THRU 20`, which solvers ignore.
+import ./cards { BadList }
+import ./columns
+import ./ids { Id, IdNumber }
+import ./reading { Comment, Problem }
+
+pub data Declaration { name: Text, points: List<Id> }
+
+const keyword = "$FACE"
+
+pub fn is_declaration(comment: Comment) -> Bool {
+  comment.text.strip_prefix(keyword) is some([] | [' ' | '\t' | ',', ..])
+}
+
+// `points` has the numbers of all the deck's points, in order.
+pub fn parse(comment: Comment, points: [IdNumber]) -> Declaration {
+  require is_declaration(comment)
+
+  (code, _remark) = comment.text[keyword.size..].cut('$')
+  words = code.utf8_lossy().replace(",", " ").words().map(word => copy word)
+  if words.is_empty() or words[0].to_int() is not none or words[0].has('=') {
+    fail Problem {
+      line: comment.line,
+      message: "{keyword} needs a name, which can't be a number or have an =",
+    }
+  }
+
+  listed = cards.point_list(words[1..], points) catch BadList(bad) {
+    fail Problem { line: comment.line, message: "{keyword} {words[0]}: {bad.message}" }
+  }
+
+  Declaration { name: words[0], points: listed }
+}
+
+// Declares a face, in as many lines as it takes.
+pub fn write(name: Str, points: [Id]) -> Text {
+  head = "{keyword} {name}"
+  var text = "", numbers = ""
+  for point in points {
+    word = " {point.number}"
+    if not numbers.is_empty() and head.size + numbers.size + word.size > columns.line_end {
+      text.add("{head}{numbers}\n")
+      numbers.clear()
+    }
+
+    numbers.add(word)
+  }
+
+  "{text}{head}{numbers}\n"
+}
