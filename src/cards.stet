@@ -23,7 +23,19 @@ pub fn Field.text(self) -> Text {
   }
 }
 
-pub fn parse_id(kind: Kind, text: Str) -> Id? {
+// Returns none if the field is blank or holds a value.
+pub fn Card.reference(self, at: Size) -> Id? {
+  if @fields.get(at) is some(:reference(id)) { id } else { none }
+}
+
+// Returns the text of a field that isn't a reference. Those past the card's end are blank.
+pub fn Card.value(self, at: Size) -> Str {
+  if at >= @fields.size { return "" }
+  :value(text) = @fields[at] else panic("this field's slot takes no reference")
+  text
+}
+
+fn parse_id(kind: Kind, text: Str) -> Id? {
   Id { kind, number: try IdNumber.of(try text.to_int()) }
 }
 

@@ -14,6 +14,11 @@ pub type Deck {
   pub readonly skipped_lines: Int,
 }
 
+// Returns the card that defines something that this deck refers to.
+pub fn Deck.card(self, id: Id) -> read Card {
+  @cards[@definitions.get(id) else panic("a deck defines all that it refers to")]
+}
+
 pub fn parse(name: Str, file: [u8]) -> Deck {
   listing = reading.read(file)
   if listing.cards.is_empty() { fail Problem { line: 1, message: "there are no cards" } }

@@ -1,0 +1,168 @@
+// Where a deck's points really are. Two teams may place one point through different coordinate
+// systems, so points are only compared in the basic one.
+import vectors { Vec3 }
+import ./cards { Card }
+import ./decks { Deck }
+import ./ids { Id }
+import ./numbers
+import ./reading { Problem }
+
+pub type Vector = Vec3<F64>
+
+type Shape = rectangular | cylindrical | spherical
+
+// A coordinate system, with its origin and unit axes in basic coordinates.
+pub type Frame { shape: Shape, origin: Vector, x: Vector, y: Vector, z: Vector }
+
+const basic = Frame {
+  shape: :rectangular,
+  origin: Vec3 { x: 0.0, y: 0.0, z: 0.0 },
+  x: Vec3 { x: 1.0, y: 0.0, z: 0.0 },
+  y: Vec3 { x: 0.0, y: 1.0, z: 0.0 },
+  z: Vec3 { x: 0.0, y: 0.0, z: 1.0 },
+}
+
+// All that a GRID card says.
+pub data Point {
+  id: Id,
+  position: Vector,
+  // The system that its displacements, constraints and bar offsets are in. A fluid point has none.
+  displacement: Frame?,
+  // The components that the card itself fixes, as digits in order.
+  fixed: List<u8>,
+}
+
+// Axes come from narrow fields, so two spellings of one direction agree to about five digits.
+const direction_tolerance = 1e-5
+
+// Below this sine, three points count as being on one line, since rounding would set the plane.
+const min_sine = 1e-9
+
+pub fn distance(a: Vector, b: Vector) -> F64 { (a - b).length() }
+
+// Returns true if a component means the same direction in both systems.
+pub fn Frame.has_directions_of(self, other: Frame, tolerance: F64) -> Bool {
+  offset = @origin - other.origin
+  origins_agree = match @shape {
+    :rectangular => true
+    :cylindrical => offset.cross(@z).length() <= tolerance
+    :spherical => offset.length() <= tolerance
+  }
+
+  @shape == other.shape
+    and origins_agree
+    and distance(@x, other.x) <= direction_tolerance
+    and distance(@z, other.z) <= direction_tolerance
+}
+
+// Cylindrical coordinates are R, theta and Z, and spherical ones R, theta and phi, in degrees.
+fn Frame.to_basic(self, local: Vector) -> Vector {
+  (radius, theta, phi) = (local.x, local.y.to_radians(), local.z.to_radians())
+  along: Vector = match @shape {
+    :rectangular => local
+    :cylindrical => Vec3 { x: radius * theta.cos(), y: radius * theta.sin(), z: local.z }
+    :spherical =>
+      Vec3 { x: theta.sin() * phi.cos(), y: theta.sin() * phi.sin(), z: theta.cos() }.scale(radius)
+  }
+
+  @origin + @x.scale(along.x) + @y.scale(along.y) + @z.scale(along.z)
+}
+
+// Where things are among a card's fields. GRID and CORD2 cards start alike.
+const frame_field = 0
+const coordinates_field = 1
+const displacement_field = 4
+const fixed_field = 5
+
+pub fn locate(deck: Deck, point_ids: [Id]) -> List<Point> {
+  claim if succeeds {
+    result.size == point_ids.size and every at in 0..result.size { result[at].id == point_ids[at] }
+  }
+
+  var known = Map<Id, Frame>(), points = List<Point>()
+  for id in point_ids { points.push(locate_one(deck, id, edit known)) }
+  points
+}
+
+fn locate_one(deck: Deck, id: Id, edit known: Map<Id, Frame>) -> Point {
+  claim if succeeds { result.id == id }
+
+  card = deck.card(id)
+  position =
+    position_at(card, coordinates_field, resolve(deck, card.reference(frame_field), edit known))
+  system = card.reference(displacement_field)
+  is_fluid = system is none and card.value(displacement_field).to_int() == -1
+  displacement: Frame? = if is_fluid { none } else { resolve(deck, system, edit known) }
+
+  fixed = "123456".bytes.filter(digit => card.value(fixed_field).bytes.has(digit))
+  Point { id, position, displacement, fixed }
+}
+
+// Each system is defined in another, so this follows them down to one that's known, and back up.
+fn resolve(deck: Deck, wanted: Id?, edit known: Map<Id, Frame>) -> Frame {
+  var chain = Set<Id>(), next = wanted, frame = basic
+  while next is some(id) {
+    if known.get(id) is some(found) {
+      frame = found
+      break
+    }
+
+    card = deck.card(id)
+    if chain.has(id) { fail problem(card, "is defined in terms of itself") }
+    chain.add(id)
+    next = card.reference(frame_field)
+  }
+
+  for id in chain.keys().reversed() {
+    frame = frame_from(deck.card(id), frame)
+    known[id] = frame
+  }
+
+  frame
+}
+
+// The card gives the origin, a point on the z axis and a point in the xz plane.
+fn frame_from(card: Card, parent: Frame) -> Frame {
+  shape: Shape = match card.card_type {
+    :cord2r => :rectangular
+    :cord2c => :cylindrical
+    :cord2s => :spherical
+    else => panic("only CORD2 cards define coordinate systems")
+  }
+
+  origin = position_at(card, coordinates_field, parent)
+  on_axis = position_at(card, coordinates_field + 3, parent) - origin
+  in_plane = position_at(card, coordinates_field + 6, parent) - origin
+  if on_axis.normalize() is some(z) and in_plane.normalize() is some(toward_x) {
+    normal = z.cross(toward_x)
+    if normal.length() >= min_sine and normal.normalize() is some(y) {
+      return Frame { shape, origin, x: y.cross(z), y, z }
+    }
+  }
+
+  fail problem(card, "has its three points on one line")
+}
+
+fn position_at(card: Card, first: Size, frame: Frame) -> Vector {
+  local = Vec3 {
+    x: coordinate(card, first),
+    y: coordinate(card, first + 1),
+    z: coordinate(card, first + 2),
+  }
+
+  position = frame.to_basic(local)
+  if not position.is_finite() { fail too_large(card) }
+  position
+}
+
+fn coordinate(card: Card, at: Size) -> F64 {
+  if card.value(at).is_empty() { return 0.0 }
+  number = numbers.parse(card.value(at)) else panic("a coordinate's slot only takes numbers")
+  number.to_float() else fail too_large(card)
+}
+
+fn too_large(card: Card) -> Problem { problem(card, "has a coordinate that's too large") }
+
+fn problem(card: Card, what: Str) -> Problem {
+  Problem { line: card.line, message: "{card.id.describe()} {what}" }
+}
