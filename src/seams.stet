@@ -1,0 +1,100 @@
+// Pairs the coincident points of two faces that were declared to mate.
+import printf
+import ./decks { Deck }
+import ./geometry { Point }
+import ./ids { Id, Item }
+import ./nearby { Tree }
+import ./reading { Problem }
+
+// A face, by the position of its deck and its name there.
+pub data Side { deck: Size, face: Text }
+pub data Mate { left: Side, right: Side }
+
+pub data Refusal { message: Text }
+
+// One of a face's points.
+pub data End { deck: Size, point: Point }
+pub data Link { left: End, right: End }
+
+pub data Seam { mate: Mate, links: List<Link>, left_over: List<Id>, right_over: List<Id> }
+
+pub fn Side.label(self, models: [Deck]) -> Text { "{models[@deck].name}:{@face}" }
+pub fn End.item(self) -> Item { Item { deck: @deck, id: @point.id } }
+pub fn End.label(self, models: [Deck]) -> Text { "{@point.id.describe()} of {models[@deck].name}" }
+pub fn gap(a: End, b: End) -> F64 { geometry.distance(a.point.position, b.point.position) }
+
+pub spec fn is_on(models: [Deck], side: Side, item: Item) -> Bool {
+  item.deck == side.deck
+    and side.deck < models.size
+    and models[side.deck].faces.get(side.face) is some(face)
+    and face.has(item.id)
+}
+
+pub fn find(models: [Deck], mate: Mate, tolerance: F64) -> Seam {
+  claim if succeeds {
+    every link in result.links {
+      is_on(models, mate.left, link.left.item()) and is_on(models, mate.right, link.right.item())
+    }
+  }
+
+  left = ends_of(models, mate.left)
+  right = ends_of(models, mate.right)
+  tree = Tree.new(right.map(end => end.point.position))
+
+  // Where there's a choice, the nearest point may well be the wrong one, so none is made.
+  var links = List<Link>(), left_over = List<Id>(), partners = Map<Size, Size>()
+  for at, end in left {
+    match tree.within(end.point.position, tolerance) {
+      [] => left_over.push(end.point.id)
+      [near] => {
+        if partners.get(near) is some(rival) {
+          fail ambiguous(models, right[near], left[rival], end)
+        }
+
+        partners[near] = at
+        links.push(Link { left: end, right: right[near] })
+      }
+      [first, second, ..] => fail ambiguous(models, end, right[first], right[second])
+    }
+  }
+
+  if links.is_empty() { fail apart(models, mate, left[0], right) }
+
+  var right_over = List<Id>()
+  for at, end in right {
+    if not partners.has(at) { right_over.push(end.point.id) }
+  }
+
+  Seam { mate, links, left_over, right_over }
+}
+
+fn ends_of(models: [Deck], side: Side) -> List<End> {
+  claim if succeeds {
+    every end in result { is_on(models, side, end.item()) }
+  }
+
+  deck = models[side.deck]
+  face = deck.faces.get(side.face) else panic("a mate names a face that its deck declares")
+  points = geometry.locate(deck, face.keys()) catch Problem(problem) {
+    fail Refusal { message: "line {problem.line} of {deck.name}: {problem.message}" }
+  }
+
+  points.map(point => End { deck: side.deck, point })
+}
+
+fn ambiguous(models: [Deck], end: End, first: End, second: End) -> Refusal {
+  both = "{first.point.id.describe()} and {second.label(models)}"
+  Refusal { message: "{end.label(models)} is within the tolerance of both {both}" }
+}
+
+// One distance is usually enough to tell a tight tolerance from a wrong face or wrong units.
+fn apart(models: [Deck], mate: Mate, sample: End, others: [End]) -> Refusal {
+  nearest = others.min_by(other => gap(sample, other)) else panic("a face has at least one point")
+  faces = "{mate.left.label(models)} and {mate.right.label(models)}"
+  example =
+    "{sample.label(models)} is {show_length(gap(sample, nearest))} from {nearest.label(models)}"
+  Refusal { message: "{faces} have no coincident points: {example}, the nearest" }
+}
+
+// Four significant digits hide the noise of binary floats.
+pub fn show_length(length: F64) -> Text { printf.format_double(length, 'g', 4) }
