@@ -1,0 +1,66 @@
+import ./seams { Side }
+
+// Each deck has the faces `one` and `two`, which are its points 1 and 2.
+fn deck(name: Str, first: Str, second: Str = ",9.") -> Deck {
+  decks.parse(name, "$FACE one 1\n$FACE two 2\nGRID,1,{first}\nGRID,2,{second}\n")
+}
+
+fn mate(left: Size, right: Size, left_face: Str = "one", right_face: Str = "one") -> Mate {
+  Mate { left: Side { deck: left, face: left_face }, right: Side { deck: right, face: right_face } }
+}
+
+fn joined(models: [Deck], mates: [Mate]) -> List<Text> {
+  join(models, mates, 0.25).joins
+    .map((dropped, kept) => {
+      "{models[dropped.deck].name}{dropped.id.number}>{models[kept.deck].name}{kept.id.number}"
+    })
+    .sorted()
+}
+
+fn at_one_place(names: [Text]) -> List<Deck> { names.map(name => deck(name, ",0.")) }
+
+expect joined(at_one_place(["a", "b"]), []).is_empty()
+
+test "the earlier deck's point is kept, however the mate is written" {
+  expect joined(at_one_place(["a", "b"]), [each(mate(0, 1), mate(1, 0)), mate(0, 1)]) == ["b1>a1"]
+}
+
+test "where three decks meet there's one point" {
+  mates = [mate(1, 2), each(mate(0, 1), mate(2, 0)), each(mate(1, 2), mate(0, 2))]
+  expect joined(at_one_place(["a", "b", "c"]), mates) == ["b1>a1", "c1>a1"]
+}
+
+test "two seams at one place stay apart" {
+  expect joined(at_one_place(["a", "b", "c", "d"]), [mate(0, 1), mate(2, 3)]) == ["b1>a1", "d1>c1"]
+}
+
+test "two points of one deck never become one" {
+  twins = deck("twins", ",0.", ",0.")
+  refusal = Refusal { message: "the mates would make one point of point 1 and point 2 of twins" }
+  expect joined([twins, deck("b", ",0.")], [mate(0, 1), mate(1, 0, "one", "two")]) fails refusal
+  expect joined([deck("a", ",0."), twins], [mate(0, 1), mate(0, 1, "one", "two")]) fails refusal
+}
+
+test "a chain of mates can't move a point beyond the tolerance" {
+  expect joined(
+    [deck("a", ",0."), deck("b", ",.2"), deck("c", ",.4")],
+    [mate(0, 1), mate(1, 2)],
+  ) fails Refusal {
+    message: "point 1 of c can't be joined to point 1 of a: a chain of mates would move it by 0.4, which is over the tolerance",
+  }
+}
+
+test "joined points have to agree on their directions and their permanent constraints" {
+  upright = deck("b", ",0.,,,5,321\nCORD2R,5,,0.,0.,0.,0.,0.,1.\n,1.,0.,0.")
+  turned = deck("b", ",0.,,,5\nCORD2R,5,,0.,0.,0.,0.,0.,1.\n,0.,1.,0.")
+  refused = "point 1 of b can't be joined to point 1 of a"
+
+  expect joined([deck("a", ",0.,,,,123"), upright], [mate(0, 1)]) == ["b1>a1"]
+  expect joined([deck("a", ",0."), upright], [mate(0, 1)]) fails Refusal {
+    message: "{refused}: their permanent constraints (PS) differ",
+  }
+
+  expect joined([deck("a", ",0."), turned], [mate(0, 1)]) fails Refusal {
+    message: "{refused}: their displacement coordinate systems (CD) differ",
+  }
+}
