@@ -1,25 +1,37 @@
-// deckjoin DECK... --out FILE --map FILE
+// deckjoin DECK... --out FILE --map FILE [--mate DECK:FACE=DECK:FACE]... [--tolerance DISTANCE]
 import cli
 import io
 import system
 import ./assemblies { Assembly }
 import ./decks { Deck }
+import ./ids { Id }
+import ./joining
+import ./mates { BadMate }
 import ./names
 import ./numbering { OutOfNumbers }
 import ./output
 import ./reading { Problem }
+import ./seams { Mate, Refusal, Seam, Side }
 
-// Joins bulk data decks into one, renumbering only the identifiers that collide.
+// Joins bulk data decks into one, renumbering only the identifiers that collide. A deck is named
+// after its file, and declares a face with a comment such as `$FACE top 1 2 10 THRU 20`.
 data Options {
   decks: DeckFiles,  // the decks to join. Where numbers collide, the earlier deck keeps its own
-  out: cli.File,     // where to write the joined deck
-  map: cli.File,     // where to write the renumbering map, as CSV
+  out: cli.File,  // where to write the joined deck
+  map: cli.File,  // where to write the renumbering map, as CSV
+  mates: List<Text>,  // two faces whose points to join, as DECK:FACE=DECK:FACE
+  tolerance: Tolerance = 0.0001,  // how far apart coincident points may be, in the decks' units
 }
 
 type DeckFiles = List<cli.File> where it.size > 0
+type Tolerance = F64 where 0.0 <= it <= F64.max_value(), "can't be negative"
 
 Options is cli.Cli {
-  decks as "DECK", out as "-o --out FILE", map as "-m --map FILE"
+  decks as "DECK",
+  out as "-o --out FILE",
+  map as "-m --map FILE",
+  mates as "--mate MATE",
+  tolerance as "-t --tolerance N"
 }
 
 table Cause     | exit_code: u8 {
@@ -75,6 +87,12 @@ fn read_decks(files: [cli.File]) -> List<Deck> {
   models
 }
 
+fn parse_mates(models: [Deck], texts: [Text]) -> List<Mate> {
+  texts.map(text => mates.parse(models, text) catch BadMate(bad) {
+    fail bad_arguments("--mate {text}: {bad.message}")
+  })
+}
+
 // The map is saved while the deck's save is still open, so that if either can't be started, both
 // files stay as they were.
 fn save(assembly: Assembly, out: Path, map: Path) {
@@ -96,18 +114,46 @@ fn run(options: Options) {
     fail Failure { cause: :unreadable, message: "{e.unquoted()}" }
   }
 
-  assembly = Assembly.new(models, Map()) catch OutOfNumbers(e) {
+  declared = parse_mates(models, options.mates)
+  joined = joining.join(models, declared, options.tolerance) catch Refusal(refusal) {
+    fail Failure { cause: :refused, message: refusal.message }
+  }
+
+  assembly = Assembly.new(models, joined.joins) catch OutOfNumbers(e) {
     fail Failure { cause: :refused, message: "every {e.kind.noun} number is in use" }
   }
 
   save(assembly, out, map) catch e {
     fail Failure { cause: :unwritable, message: "{e.unquoted()}" }
   }
+
+  for seam in joined.seams { report_seam(assembly.decks, seam) }
 }
 
-fn warn(message: Str) {
-  Log.line("deckjoin: warning: {system.unquoted_line(message)}")
+fn report_seam(models: [Deck], seam: Seam) {
+  gaps = seam.links.map(link => seams.gap(link.left, link.right))
+  widest = gaps.max() else panic("a seam has at least one link")
+  faces = "{seam.mate.left.label(models)}={seam.mate.right.label(models)}"
+  pairs = seam.links.size.with_noun("pair", "pairs")
+  tell("{faces}: joined {pairs} of points, at most {seams.show_length(widest)} apart")
+  warn_of_left_over(models, seam.mate.left, seam.left_over)
+  warn_of_left_over(models, seam.mate.right, seam.right_over)
 }
+
+const points_shown = 10
+
+// A point with no partner may be a crack in the model, or just the rest of a larger face.
+fn warn_of_left_over(models: [Deck], side: Side, points: [Id]) {
+  if points.is_empty() { return }
+
+  shown = points.first_items(points_shown).map(id => "{id.number}").join(", ")
+  more = if points.size > points_shown { " and {points.size - points_shown} more" } else { "" }
+  noun = if points.size == 1 { "point" } else { "points" }
+  warn("{side.label(models)} has no partner there for {noun} {shown}{more}")
+}
+
+fn warn(message: Str) { tell("warning: {message}") }
+fn tell(message: Str) { Log.line("deckjoin: {system.unquoted_line(message)}") }
 
 fn main() -> u8 {
   options = cli.read<Options>("deckjoin") catch e { return cli.report(e) }

@@ -90,3 +90,90 @@ test "if one output can't be started, the other isn't changed" with scenarios {
     expect_failure("a.bdf -o out -m nowhere/map", 3, "nowhere/map: no such file or folder")
   })
 }
+
+// Both decks have points at x = 0, 1 and 2, and only the first two are on their faces.
+fn write_rails(second_x: Str) {
+  write_file("left.bdf", "$FACE end 1 2\nGRID,1\nGRID,2,,1.\nGRID,3,,2.\n")
+  write_file(
+    "right.bdf",
+    "$FACE end 7 8\nGRID,7\nGRID,8,,{second_x}\nGRID,3,,2.\nRBE2,1,3,123,7,8\n",
+  )
+}
+
+const rails = "left.bdf right.bdf -o out -m map"
+
+test "faces are only joined when they're mated" with scenarios {
+  with_tool(() => {
+    write_rails("1.00005")
+    expect run_command(rails) == CommandResult {}
+    expect read_file("out")?.contains("RBE2    1       9       123     7       8\n") == true
+
+    expect run_command("{rails} --mate left:end=right:end") == CommandResult {
+      stderr: "deckjoin: left:end=right:end: joined 2 pairs of points, at most 5e-05 apart\n",
+    }
+
+    expect read_file("out")?.contains("RBE2    1       9       123     1       2\n") == true
+    expect read_file("map")?.contains("right,point,8,2,joined,left,2\n") == true
+  })
+}
+
+test "points with no partner get a warning, and the tolerance can be changed" with scenarios {
+  with_tool(() => {
+    write_rails("1.01")
+    expect run_command("{rails} --mate left:end=right:end") == CommandResult {
+      stderr: """
+        deckjoin: left:end=right:end: joined 1 pair of points, at most 0 apart
+        deckjoin: warning: left:end has no partner there for point 2
+        deckjoin: warning: right:end has no partner there for point 8
+
+        """,
+    }
+
+    expect run_command("{rails} --mate left:end=right:end -t 0.02") == CommandResult {
+      stderr: "deckjoin: left:end=right:end: joined 2 pairs of points, at most 0.01 apart\n",
+    }
+
+    expect run_command("{rails} --tolerance=-1").exit_code == 2
+  })
+}
+
+test "mates that can't be made" with scenarios {
+  with_tool(() => {
+    write_rails("1.")
+    expect_failure(
+      "{rails} --mate left:end",
+      2,
+      "--mate left:end: it should be DECK:FACE=DECK:FACE",
+    )
+    expect_failure(
+      "{rails} --mate left:end=x:end",
+      2,
+      "--mate left:end=x:end: no deck is called x (there's left, right)",
+    )
+    expect_failure(
+      "{rails} --mate left:x=right:end",
+      2,
+      "--mate left:x=right:end: left has no face called x (it has end)",
+    )
+    expect_failure(
+      "{rails} --mate left:end=left:end",
+      2,
+      "--mate left:end=left:end: the faces have to be in different decks",
+    )
+    expect_failure(
+      "{rails} --mate left:end=right:end -t 5",
+      1,
+      "point 1 of left is within the tolerance of both point 7 and point 8 of right",
+    )
+  })
+}
+
+test "a joined deck can be mated in its turn" with scenarios {
+  with_tool(() => {
+    write_rails("1.")
+    write_file("third.bdf", "$FACE end 1 2\nGRID,1,,1.\nGRID,2\n")
+    expect run_command("{rails} --mate left:end=right:end").exit_code == 0
+    expect run_command("out third.bdf -o all -m map --mate out:right:end=third:end").exit_code == 0
+    expect read_file("all")?.contains("$FACE third:end 2 1\n") == true
+  })
+}
