@@ -1,0 +1,15 @@
+#!/bin/sh
+# Joins the lander in examples/ with the built program, and compares what it writes.
+set -eu
+here=$(dirname "$0")
+decks=$here/../examples
+
+"$PROGRAM" "$decks/deck.bdf" "$decks/legs.bdf" "$decks/tanks.bdf" \
+  --mate deck:corners=legs:tops --mate deck:middle=tanks:mount --out lander.bdf --map lander.csv
+diff "$here/lander.bdf" lander.bdf
+diff "$here/lander.csv" lander.csv
+
+# A joined deck has no collisions left, so its cards come through another run unchanged.
+"$PROGRAM" lander.bdf --out /dev/stdout --map again.csv | grep -v '^\$' > again.bdf
+grep -v '^\$' lander.bdf | diff - again.bdf
+test "$(grep -c ',kept,' again.csv)" = "$(grep -c -e ',kept,' -e ',renumbered,' lander.csv)"
