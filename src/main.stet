@@ -4,7 +4,7 @@ import io
 import system
 import ./assemblies { Assembly }
 import ./decks { Deck }
-import ./ids { Id }
+import ./ids { Id, Item }
 import ./joining
 import ./mates { BadMate }
 import ./names
@@ -128,6 +128,23 @@ fn run(options: Options) {
   }
 
   for seam in joined.seams { report_seam(assembly.decks, seam) }
+  warn_of_renumbered_sets(assembly)
+}
+
+// Case control picks sets by number. With the old one it would still run, but without these cards.
+fn warn_of_renumbered_sets(assembly: Assembly) {
+  for index, deck in assembly.decks {
+    for id, _ in deck.definitions {
+      if not id.kind.is_set { continue }
+
+      new = assembly.new_id(Item { deck: index, id })
+      if new != id {
+        warn(
+          "{id.describe()} of {deck.name} is now {new.number}, so case control has to select that"
+        )
+      }
+    }
+  }
 }
 
 fn report_seam(models: [Deck], seam: Seam) {

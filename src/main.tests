@@ -177,3 +177,14 @@ test "a joined deck can be mated in its turn" with scenarios {
     expect read_file("all")?.contains("$FACE third:end 2 1\n") == true
   })
 }
+
+test "sets that collide stay separate, with a warning" with scenarios {
+  with_tool(() => {
+    for name in ["a.bdf", "b.bdf"] { write_file(name, "GRID,1\nSPC1,1,1,1\nSPC1,1,2,1\n") }
+    expect run_command("a.bdf b.bdf -o out -m map").stderr
+      == "deckjoin: warning: constraint set 1 of b is now 2, so case control has to select that\n"
+    expect read_file("out")
+        ?.ends_with("SPC1    2       1       2\nSPC1    2       2       2\nENDDATA\n")
+      == true
+  })
+}
