@@ -14,6 +14,10 @@ pub type Assembly {
   claim numbering.changes_only_collisions(@numbers)
 
 pub fn Assembly.new(take decks: List<Deck>, take joins: Map<Item, Item>) -> Assembly {
+  claim if succeeds {
+    identical(result.joins, old joins) and identical(result.decks, old decks)
+  }
+
   var items = List<Item>()
   for index, deck in decks {
     for id, _ in deck.definitions { items.push(Item { deck: index, id }) }

@@ -13,6 +13,13 @@ pub type Deck {
   pub readonly closing_comments: List<Comment>,
   pub readonly skipped_lines: Int,
 }
+  claim every card in @cards { is_resolved(card, @definitions) }
+
+spec fn is_resolved(card: Card, definitions: Map<Id, Size>) -> Bool {
+  every field in card.fields {
+    if field is :reference(id) { definitions.has(id) }
+  }
+}
 
 // Returns the card that defines something that this deck refers to.
 pub fn Deck.card(self, id: Id) -> read Card {
@@ -59,6 +66,8 @@ pub fn parse(name: Str, file: [u8]) -> Deck {
 
 // A reference to nothing could come to lead to something of another deck's.
 fn check_references(card: Card, definitions: Map<Id, Size>) {
+  claim succeeds == is_resolved(card, definitions)
+
   for field in card.fields {
     if field is :reference(id) and not definitions.has(id) {
       message = "{card.card_type.title()} {card.id.number} refers to {id.describe()}, which this deck doesn't define"

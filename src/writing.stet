@@ -14,6 +14,23 @@ fn spell(field: Str, width: Width) -> Text {
 fn fits(field: Str, width: Width) -> Bool { spell(field, width).size <= width.characters }
 
 fn lay_out(fields: [Text]) -> Layout {
+  // Nothing overflows its columns.
+  claim if result.width is some(width) {
+    every field in result.fields { field.size <= width.characters }
+  }
+
+  // Nothing is cut short: a field is as it was written, or else its number's shortest spelling.
+  claim result.fields.size == fields.size
+  claim every at in 0..fields.size {
+    result.fields[at] == fields[at]
+      or (numbers.parse(fields[at]) is some(number) and result.fields[at] == number.shortest())
+  }
+
+  // A card that was narrow stays just as it was.
+  claim if fields.all(field => field.size <= 8) {
+    result.width == Width.narrow and result.fields == fields
+  }
+
   width: Width? = if fields.all(field => fits(field, :narrow)) {
     :narrow
   } else if fields.all(field => fits(field, :wide)) {
