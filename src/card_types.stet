@@ -31,43 +31,47 @@ pub type Tail =
 
 fn many(count: Size, slot: Slot) -> List<Slot> { List.filled(count, slot) }
 
+// CP, X1 to X3, CD, PS, SEID
 const grid: List<Slot> = [:frame, :number, :number, :number, :frame_or_flag, :number, :zero]
+
+// RID, A1 to C3
 const axes: List<Slot> = many(1, :frame) + many(9, :number)
 
+// X1 or G0, X2, X3
+const orientation: List<Slot> = [:orientation, :number, :number]
+
+// PID, GA, GB, the orientation, OFFT, PA, PB, W1A to W3B
 const bar: List<Slot> =
-  [:property, :point, :point, :orientation, :number, :number, :any_value] + many(8, :number)
+  many(1, :property) + many(2, :point) + orientation + [:any_value] + many(8, :number)
 
-const bush: List<Slot> = [
-  :property,
-  :point,
-  :optional_point,
-  :orientation,
-  :number,
-  :number,
-  :frame,
-  :number,
-  :frame_or_flag,
-] + many(3, :number)
+// PID, GA, GB, the orientation, CID, S, OCID, S1 to S3
+const bush: List<Slot> = many(1, :property)
+  + [:point, :optional_point]
+  + orientation
+  + [:frame, :number, :frame_or_flag]
+  + many(3, :number)
 
+// G, CID, M, X1 to X3, a blank, I11 to I33
 const mass: List<Slot> =
   [:point, :frame_or_flag, :number, :number, :number, :number, :unused] + many(6, :number)
 
-const shell_section: List<Slot> = [
-  :optional_material,
-  :number,
-  :optional_material,
-  :number,
-  :optional_material,
-]
-  + many(4, :number)
-  + [:optional_material]
+// MID1, T, MID2, 12I/T^3, MID3, TS/T, NSM, Z1, Z2, MID4
+const shell_section: List<Slot> = layer + layer + layer + many(3, :number) + [:optional_material]
+const layer: List<Slot> = [:optional_material, :number]
 
+// MID, CORDM, IN, STRESS, ISOP, FCTN
 const solid_section: List<Slot> = [:material, :frame_or_flag] + many(4, :any_value)
+
+// G1, C1, D1, G2, C2, D2
 const restraints: List<Slot> = [:point, :number, :number, :optional_point, :number, :number]
+
+// G, CID, F or M, N1 to N3
 const point_load: List<Slot> = [:point, :frame] + many(4, :number)
 
+// MID, T, THETA, SOUT
 pub const ply: List<Slot> = [:optional_material, :number, :number, :any_value]
 
+// PID, the corners, THETA or MCID, ZOFFS, blanks, TFLAG, a thickness for each corner
 fn shell(corners: Size) -> List<Slot> {
   many(1, :property)
     + many(corners, :point)
@@ -76,6 +80,7 @@ fn shell(corners: Size) -> List<Slot> {
     + many(corners + 1, :number)
 }
 
+// PID, the corners, the middles of the edges
 fn solid(corners: Size, edges: Size) -> List<Slot> {
   many(1, :property) + many(corners, :point) + many(edges, :optional_point)
 }
