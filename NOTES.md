@@ -21,3 +21,41 @@
 5. No value loses a digit. One that won't fit a narrow field gets a wide card.
 6. The map says what became of every identifier.
 7. What can't be joined faithfully is refused, and then no file is changed.
+
+## Other rules
+Reading:
+- Lines before `BEGIN BULK` and after `ENDDATA`, other than comments, are left out with a warning.
+  The joined deck has both lines, and no case control.
+- `INCLUDE` and `PARAM` are refused, like any unknown card.
+- A continuation follows its card. A named marker has to be on both lines.
+- Text after a line's last field is refused, unless it's a marker that starts with `+` or `*`.
+- A deck with no cards, or that defines an identifier twice, is refused.
+- Only the first problem is shown.
+- An integer is accepted as a real, except where it would be a reference, as in a CQUAD4's angle.
+- Superelements and a CBEAM's scalar points are refused.
+- Decks whose files have one name keep their folders in theirs, as in `legs/model`. White space,
+  `:`, `=`, `,` and `$` in a name become `_`.
+
+Numbering:
+- Each kind is numbered by itself. Masses and rigid elements count as elements.
+- New numbers count up from the highest of their kind in any deck. After 99,999,999 they fill gaps.
+- A point that's joined to another no longer collides with anything.
+- Identical materials or properties of two decks stay separate.
+- A renumbered load set or constraint set gets a warning, since case control selects it by number.
+
+Joining:
+- A point that's within the tolerance of two points of the other face is refused.
+- Mates chain, so three decks can meet in one point. The earliest deck's coordinates are kept.
+- Points whose displacement systems (CD) or permanent constraints (PS) differ are refused. Systems
+  are compared by their axes, to 0.00001, and not by their numbers.
+- Whether a joined point is overconstrained, as by two decks' rigid elements, is left to the solver.
+
+Writing:
+- Cards stay in their order, and values keep their spelling if it fits. If not, they first lose
+  their exponent letter and padding zeros, so `2.5000000E+02` is a narrow `250.`.
+- `THRU` becomes a list of the deck's own points, and a blank property becomes its number.
+- Comments are kept, but numbers in them aren't changed. Faces are renumbered, and renamed
+  `DECK:FACE`, so that a joined deck can be mated again.
+- Each file is replaced whole, the map first. A crash or a failing disk between the two can leave a
+  new map beside the old deck, so only trust the pair after an exit with 0.
+- An output can't be one of the inputs.
