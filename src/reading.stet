@@ -109,6 +109,13 @@ fn add_line(
     fail Problem { line: number, message }
   }
 
+  // An exponent that has spilled out of the last field, such as +12, looks just like a marker.
+  if name.is_empty() and not previous.name.is_empty() {
+    message =
+      "this line ends with a marker that the next doesn't start with, or a value spills over"
+    fail Problem { line: previous.line, message }
+  }
+
   // A narrow line starts a new row of eight, even after the first half of a wide one.
   edit card = cards[cards.size - 1]
   card.fields.grow_to(card.fields.size.round_up(line.fields.size), "")

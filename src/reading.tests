@@ -1,3 +1,6 @@
+import random { Rng }
+import ./typist
+
 // Shows each card as its name and fields, between bars.
 fn cards(text: Str) -> List<Text> {
   read(text).cards.map(card => "{card.name}|{card.fields.join("|")}")
@@ -67,3 +70,50 @@ test "a line that can't be read for certain is refused" {
 }
 
 expect read("$ note\n        1.") fails Problem { line: 2, message: "this line continues no card" }
+
+test "a named marker has to be on both lines" {
+  text = each(
+    "GRID*   1                               1.              1.23456789012345+12\n*       3.",
+    "MAT1,1,2.,3.,4.,5.,6.,7.,8.,+9.\n,10.",
+    "MAT1,1,,,,,,,,+A\n+,2.",
+  )
+
+  expect read(text) fails Problem { line: 1, .. }
+  expect read("MAT1,1,,,,,,,,{each("", "+", "+B")}\n+A,2.") fails Problem { line: 2, .. }
+}
+
+// Returns up to five rows of fields, of which the last isn't blank. Some cards are mostly blank.
+fn draw_fields(edit rng: Rng) -> List<Text> {
+  blanks = typist.pick(edit rng, [0.1, 0.8])
+  var fields = List<Text>()
+  for _ in 0..rng.below(40) {
+    choices: List<Text> = [typist.real(edit rng), typist.digits(edit rng, 8), "7", "TUBE"]
+    fields.push(if rng.chance(blanks) { "" } else { typist.pick(edit rng, choices) })
+  }
+
+  fields + [typist.real(edit rng)]
+}
+
+test "each value of a continued card comes out whole, and in its place" (seed: u64) {
+  var rng = random.new(seed), text = "", expected = List<Text>()
+  for name in ["PBEAM", "MAT1", "CQUAD4"] {
+    fields = draw_fields(edit rng)
+    text.add(typist.card(edit rng, name, fields))
+    expected.push("{name}|{fields.join("|")}")
+  }
+
+  expect cards(text) == expected
+}
+
+test "a value that spills past a line's last field is refused, and never cut short" (seed: u64) {
+  var rng = random.new(seed)
+  fields = draw_fields(edit rng)
+  sound = typist.lines(edit rng, "PBEAM", fields)
+  for at in 0..sound.size {
+    for spill in ["5", "-7", "+7", "E+7", "+9.5"] {
+      var lines = copy sound
+      lines[at].marker = spill
+      expect read(lines.map(line => line.text()).join("\n")) fails Problem { .. }
+    }
+  }
+}
