@@ -50,3 +50,27 @@ test "the shortest spelling has the same digits and the same value" (
   expect with_exponent_letter(shortest).to_float() == written.to_float()
   expect number.to_float() == written.to_float()
 }
+
+// Returns the spellings with the point at each place among the digits, or among up to twelve zeros
+// on either side of them.
+fn spellings(digits: Str, exponent: Int) -> List<Text> {
+  var found = List<Text>()
+  for point in -12..=digits.size + 12 {
+    var text = "0".repeat(-point) + digits + "0".repeat(point - digits.size)
+    text.insert(max(point, 0), ".")
+    power = exponent + digits.size - point
+    found.push(text + if power > 0 { "+{power}" } else if power < 0 { "{power}" } else { "" })
+  }
+
+  found
+}
+
+test "no spelling is shorter than the shortest" {
+  digits = "1230567891234567"[..each(1, 2, 3, 5, 7, 8, 12, 15, 16)]
+  for exponent in -120..=120 {
+    all = spellings(digits, exponent)
+    best = respell(all[0]) else panic("it's a number")
+    expect all.has(best)
+    expect all.all(other => best.size <= other.size)
+  }
+}

@@ -13,10 +13,17 @@ fn spell(field: Str, width: Width) -> Text {
 
 fn fits(field: Str, width: Width) -> Bool { spell(field, width).size <= width.characters }
 
+spec fn can_fit(field: Str, characters: Int) -> Bool {
+  field.size <= characters
+    or (numbers.parse(field) is some(number) and number.shortest().size <= characters)
+}
+
 fn lay_out(fields: [Text]) -> Layout {
   // Nothing overflows its columns.
   claim if result.width is some(width) {
-    every field in result.fields { field.size <= width.characters }
+    every field in result.fields {
+      field.size <= if width is :narrow { 8 } else { 16 }
+    }
   }
 
   // Nothing is cut short: a field is as it was written, or else its number's shortest spelling.
@@ -24,6 +31,16 @@ fn lay_out(fields: [Text]) -> Layout {
   claim every at in 0..fields.size {
     result.fields[at] == fields[at]
       or (numbers.parse(fields[at]) is some(number) and result.fields[at] == number.shortest())
+  }
+
+  // A card is only wide if a value needs that, and only has commas if even that isn't enough.
+  claim (result.width == Width.narrow) == every field in fields { can_fit(field, 8) }
+  claim (result.width is not none) == every field in fields { can_fit(field, 16) }
+
+  // A value keeps its spelling if there's room for it.
+  claim every at in 0..fields.size {
+    room = if result.width == Width.narrow { 8 } else { 16 }
+    if fields[at].size <= room { result.fields[at] == fields[at] }
   }
 
   // A card that was narrow stays just as it was.

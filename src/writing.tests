@@ -22,6 +22,11 @@ test "a value that's too long for a wide field goes between commas" {
   expect grid("0.30000000000000004") == "GRID*,7,,.30000000000000004,2.50\n*,3.0E+0\n"
 }
 
+test "a word can't be respelled, so a long one gets more room" {
+  expect card("PBARL", ["1", "MSCBMLTUBE"]) == "PBARL*  1               MSCBMLTUBE\n*\n"
+  expect card("PBARL", ["1", "SEVENTEENLETTERSX"]) == "PBARL*,1,SEVENTEENLETTERSX\n*\n"
+}
+
 test "a blank row keeps its line" {
   expect card("PBAR", ["1"] + List.filled(15, "") + ["2."]) == "PBAR    1\n+\n+       2.\n"
 }
