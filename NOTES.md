@@ -33,6 +33,7 @@ Reading:
 - A deck with no cards, or that defines an identifier twice, is refused.
 - Only the first problem is shown.
 - An integer is accepted as a real, except where it would be a reference, as in a CQUAD4's angle.
+- A real whose power of ten is beyond about ±2,147,483,647 is refused, however it's spelled.
 - Superelements and a CBEAM's scalar points are refused.
 - Decks whose files have one name keep their folders in theirs, as in `legs/model`. White space,
   `:`, `=`, `,` and `$` in a name become `_`.

@@ -18,10 +18,13 @@ pub fn parse(text: Str) -> Number? {
   written = "{whole}{fraction}"
   last = written.bytes.find_last_where(digit => digit != '0')
   trailing_zeros = if last is some(at) { written.size - at - 1 } else { 0 }
+
+  // The limit is on the value, and not on how it's spelled, so that any respelling can be read.
+  exponent = try i32.of(try power.checked_add(trailing_zeros - fraction.size))
   Number {
     is_negative: text.starts_with("-"),
     digits: written.trim_chars("0"),
-    exponent: if last is none { 0 } else { power - fraction.size + trailing_zeros },
+    exponent: if last is none { 0 } else { exponent },
     is_integer: after_whole.is_empty(),
   }
 }
@@ -32,15 +35,13 @@ fn cut_digits(text: Str) -> (Str, Str) {
 }
 
 // With no letter, the sign alone marks where the exponent starts.
-fn parse_exponent(suffix: Str) -> i32? {
-  power = match suffix.bytes {
+fn parse_exponent(suffix: Str) -> Int? {
+  match suffix.bytes {
     [] => 0
-    ['E' | 'e' | 'D' | 'd', ..] => try suffix[1..].to_int()
-    ['+' | '-', ..] => try suffix.to_int()
-    else => return none
+    ['E' | 'e' | 'D' | 'd', ..] => suffix[1..].to_int()
+    ['+' | '-', ..] => suffix.to_int()
+    else => none
   }
-
-  i32.of(power)
 }
 
 // Returns the nearest float, for geometry, or none if the number is too large for one.

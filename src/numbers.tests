@@ -28,6 +28,14 @@ expect respell("0.000000E+00") == "0."
 expect respell("+000001200") == "1200"
 expect respell("0000") == "0"
 
+test "at the ends of the exponent's range, a number that's read can be read when respelled" {
+  text = each("1000000000000.+2147483635", "12345678.+2147483647", ".000001-2147483642")
+  expect respell(text) is some(short) and parse(short) == parse(text)
+}
+
+expect parse("1000000000000.+2147483647") is none
+expect parse("10.+9223372036854775807") is none
+
 // Rewrites a real so that std can read it, without the parser that's being tested.
 fn with_exponent_letter(text: Str) -> Text {
   text[..1] + text[1..].replace("+", "e+").replace("-", "e-")
