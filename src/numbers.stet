@@ -1,14 +1,36 @@
 // Numbers as cards spell them. A value stays in decimal digits from the input to the output, so
 // nothing is ever rounded.
+import ./numerals
 
 // The value is `digits` times ten to the power of `exponent`. The digits have no zero at either
 // end, so zero has none at all, and two spellings of one value give equal Numbers.
-pub data Number { is_negative: Bool, digits: Text, exponent: Int, is_integer: Bool }
+pub type Number { is_negative: Bool, digits: Text, exponent: Int, pub readonly is_integer: Bool }
+  claim numerals.are_digits(@digits)
+  claim not @is_integer or @exponent >= 0
+
+// The text has this number's sign and kind, and its digit in every place.
+pub spec fn Number.is_spelled(self, text: [u8]) -> Bool {
+  numerals.read(text) is some(written)
+    and written.is_negative == @is_negative
+    and written.is_integer == @is_integer
+    and every place: Int {
+      numerals.at_place(written.digits, written.exponent, place)
+        == numerals.at_place(@digits, @exponent, place)
+    }
+}
 
 const decimal_digits = ascii_set("0123456789")
 
 // Reads an integer, or a real such as `1.5`, `.5`, `1.5E-3`, `1.5D-3` or `1.5-3`.
 pub fn parse(text: Str) -> Number? {
+  claim if result is some(number) { number.is_spelled(text) }
+
+  // It reads every number of any size that a model could hold.
+  claim if numerals.read(text) is some(written)
+      and written.exponent.abs() + text.size <= 2_000_000_000 {
+    result is not none
+  }
+
   unsigned = text.strip_prefix("-") else text.trim_prefix("+")
   (whole, after_whole) = cut_digits(unsigned)
   (fraction, suffix) = cut_digits(after_whole.trim_prefix("."))
@@ -30,12 +52,20 @@ pub fn parse(text: Str) -> Number? {
 }
 
 fn cut_digits(text: Str) -> (Str, Str) {
+  claim result.0 == text[..numerals.leading_digits(text)]
+  claim result.1 == text[numerals.leading_digits(text)..]
+
   end = text.skip(0, decimal_digits)
   (text[..end], text[end..])
 }
 
 // With no letter, the sign alone marks where the exponent starts.
 fn parse_exponent(suffix: Str) -> Int? {
+  claim if result is some(power) { numerals.power(suffix) == power }
+  claim if numerals.power(suffix) is some(power) and power.abs() <= Int.max_value() {
+    result is not none
+  }
+
   match suffix.bytes {
     [] => 0
     ['E' | 'e' | 'D' | 'd', ..] => suffix[1..].to_int()
@@ -54,11 +84,21 @@ fn Number.sign(self) -> Str {
 // Spells exactly this value in as few characters as it can be. A solver tells a real from an
 // integer by its decimal point, so a real always has one.
 pub fn Number.shortest(self) -> Text {
+  claim @is_spelled(result)
+  claim @is_integer or result.has('.')
+
   if @is_integer {
+    proof numerals.reads_integer(
+      @is_negative,
+      if @digits.is_empty() { "0".bytes } else { @digits.bytes + "0".repeat(@exponent).bytes },
+    )
     return @sign() + if @digits.is_empty() { "0" } else { @digits + "0".repeat(@exponent) }
   }
 
-  if @digits.is_empty() { return "{@sign()}0." }
+  if @digits.is_empty() {
+    proof numerals.reads_real(@is_negative, "0", [], [], 0)
+    return "{@sign()}0."
+  }
 
   // The exponent is shortest with the point at one end of the digits. On a tie, the usual form,
   // with one digit before the point, is kept.
@@ -73,12 +113,35 @@ pub fn Number.shortest(self) -> Text {
 }
 
 fn Number.with_exponent(self, point: Size) -> Text {
+  proved require not @is_integer and not @digits.is_empty() and point <= @digits.size
+  claim @is_spelled(numerals.sign(@is_negative) + result) and result.has('.')
+
   power = @exponent + @digits.size - point
+  proof {
+    suffix = (if power < 0 { "-".bytes } else { "+".bytes }) + signed_decimal(power.abs())
+    int_reads_back(power.abs(), 0)
+    prove suffix[1..] == signed_decimal(power.abs())
+    numerals.reads_real(@is_negative, @digits[..point], @digits[point..], suffix, power)
+  }
+
   "{@digits[..point]}.{@digits[point..]}{if power < 0 { "-" } else { "+" }}{power.abs()}"
 }
 
 fn Number.without_exponent(self) -> Text {
+  proved require not @is_integer and not @digits.is_empty()
+  claim @is_spelled(numerals.sign(@is_negative) + result) and result.has('.')
+
   point = @digits.size + @exponent
+  proof if @exponent >= 0 {
+    numerals.reads_real(@is_negative, @digits + "0".repeat(@exponent), [], [], 0)
+  } else {
+    if point < 0 {
+      numerals.reads_real(@is_negative, [], "0".repeat(-point) + @digits, [], 0)
+    } else {
+      numerals.reads_real(@is_negative, @digits[..point], @digits[point..], [], 0)
+    }
+  }
+
   if @exponent >= 0 { return "{@digits}{"0".repeat(@exponent)}." }
   if point < 0 { return ".{"0".repeat(-point)}{@digits}" }
   "{@digits[..point]}.{@digits[point..]}"

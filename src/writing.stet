@@ -1,6 +1,7 @@
 // Lays a card's fields out in lines, as narrow as they can be without losing a digit.
 import ./columns { Width }
 import ./numbers
+import ./numerals
 
 // A card's fields as they'll be written. With no width, they're too long for any columns.
 type Layout { width: Width?, fields: List<Text> }
@@ -31,6 +32,11 @@ fn lay_out(fields: [Text]) -> Layout {
   claim every at in 0..fields.size {
     result.fields[at] == fields[at]
       or (numbers.parse(fields[at]) is some(number) and result.fields[at] == number.shortest())
+  }
+
+  // No value loses a digit, and a real keeps the point that a solver knows it by.
+  claim every at in 0..fields.size {
+    result.fields[at] == fields[at] or numerals.can_stand_for(result.fields[at], fields[at])
   }
 
   // A card is only wide if a value needs that, and only has commas if even that isn't enough.
