@@ -40,6 +40,15 @@ const min_sine = 1e-9
 
 pub fn distance(a: Vector, b: Vector) -> F64 { (a - b).length() }
 
+// With exact arithmetic the distance would be enough, but a gap under about 1e-154 loses digits
+// when it's squared.
+pub spec fn coincide(a: Vector, b: Vector, tolerance: F64) -> Bool {
+  distance(a, b) <= tolerance
+    and -tolerance <= a.x - b.x <= tolerance
+    and -tolerance <= a.y - b.y <= tolerance
+    and -tolerance <= a.z - b.z <= tolerance
+}
+
 // Returns true if a component means the same direction in both systems.
 pub fn Frame.has_directions_of(self, other: Frame, tolerance: F64) -> Bool {
   offset = @origin - other.origin
@@ -79,13 +88,17 @@ pub fn locate(deck: Deck, point_ids: [Id]) -> List<Point> {
     result.size == point_ids.size and every at in 0..result.size { result[at].id == point_ids[at] }
   }
 
+  claim if succeeds {
+    every point in result { point.position.is_finite() }
+  }
+
   var known = Map<Id, Frame>(), points = List<Point>()
   for id in point_ids { points.push(locate_one(deck, id, edit known)) }
   points
 }
 
 fn locate_one(deck: Deck, id: Id, edit known: Map<Id, Frame>) -> Point {
-  claim if succeeds { result.id == id }
+  claim if succeeds { result.id == id and result.position.is_finite() }
 
   card = deck.card(id)
   position =

@@ -70,7 +70,9 @@ pub fn find(models: [Deck], mate: Mate, tolerance: F64) -> Seam {
 
 fn ends_of(models: [Deck], side: Side) -> List<End> {
   claim if succeeds {
-    every end in result { is_on(models, side, end.item()) }
+    every end in result {
+      is_on(models, side, end.item()) and end.point.position.is_finite()
+    }
   }
 
   deck = models[side.deck]
