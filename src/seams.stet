@@ -30,12 +30,50 @@ pub spec fn is_on(models: [Deck], side: Side, item: Item) -> Bool {
     and face.has(item.id)
 }
 
+// A face's points, where their deck's cards place them.
+pub spec fn placed(models: [Deck], side: Side) -> [End] {
+  ends_of(models, side) catch _ { [] }
+}
+
+pub spec fn is_among(ends: [End], end: End) -> Bool {
+  any other in ends { identical(other, end) }
+}
+
+// Each link is from a point of one face to a point of the other that's within the tolerance.
+pub spec fn Seam.links_only_coincident(self, models: [Deck], tolerance: F64) -> Bool {
+  every link in @links {
+    is_among(placed(models, @mate.left), link.left)
+      and is_among(placed(models, @mate.right), link.right)
+      and gap(link.left, link.right) <= tolerance
+  }
+}
+
+pub spec fn Seam.links_all_coincident(self, models: [Deck], tolerance: F64) -> Bool {
+  links_all(@links, placed(models, @mate.left), placed(models, @mate.right), tolerance)
+}
+
+spec fn links_all(links: [Link], left: [End], right: [End], tolerance: F64) -> Bool {
+  every a in left {
+    every b in right {
+      if geometry.coincide(a.point.position, b.point.position, tolerance) {
+        any link in links {
+          link.left.item() == a.item() and link.right.item() == b.item()
+        }
+      }
+    }
+  }
+}
+
 pub fn find(models: [Deck], mate: Mate, tolerance: F64) -> Seam {
   claim if succeeds {
     every link in result.links {
       is_on(models, mate.left, link.left.item()) and is_on(models, mate.right, link.right.item())
     }
   }
+
+  claim if succeeds { result.mate == mate and result.links.size > 0 }
+  claim if succeeds { result.links_only_coincident(models, tolerance) }
+  claim if succeeds { result.links_all_coincident(models, tolerance) }
 
   left = ends_of(models, mate.left)
   right = ends_of(models, mate.right)
@@ -44,6 +82,14 @@ pub fn find(models: [Deck], mate: Mate, tolerance: F64) -> Seam {
   // Where there's a choice, the nearest point may well be the wrong one, so none is made.
   var links = List<Link>(), left_over = List<Id>(), partners = Map<Size, Size>()
   for at, end in left {
+    invariant every link in links {
+      is_among(left, link.left)
+        and is_among(right, link.right)
+        and gap(link.left, link.right) <= tolerance
+    }
+
+    invariant links_all(links, left[..at], right, tolerance)
+
     match tree.within(end.point.position, tolerance) {
       [] => left_over.push(end.point.id)
       [near] => {
@@ -72,6 +118,13 @@ fn ends_of(models: [Deck], side: Side) -> List<End> {
   claim if succeeds {
     every end in result {
       is_on(models, side, end.item()) and end.point.position.is_finite()
+    }
+  }
+
+  // None of the face's points is left out.
+  claim every item: Item {
+    if succeeds and is_on(models, side, item) {
+      any end in result { end.item() == item }
     }
   }
 
