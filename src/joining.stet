@@ -1,6 +1,9 @@
 // Turns pairs of points into single points. Where three decks meet, pairs form a chain, and the
 // point of the earliest deck stands for all of it.
+part joining_rules
+
 import ./decks { Deck }
+import ./geometry { Point }
 import ./ids { Item }
 import ./seams { End, Link, Mate, Refusal, Seam }
 
@@ -23,8 +26,27 @@ pub fn join(models: [Deck], mates: [Mate], tolerance: F64) -> Joining {
     every dropped, kept in result.joins { kept.deck < dropped.deck and not result.joins.has(kept) }
   }
 
+  // Each mate has a seam, which links just the coincident points of its own two faces.
+  claim if succeeds { are_seams_of(result.seams, models, mates, tolerance) }
+
+  // The two points of each link become one.
+  claim if succeeds { joins_each(result.joins, all_links(result.seams)) }
+
+  // Two points only become one if a chain of links leads from one to the other.
+  claim if succeeds { follows_links(result.joins, all_links(result.seams)) }
+
+  // However long that chain is, no point moves farther than the tolerance, or changes its meaning.
+  claim if succeeds {
+    are_replaceable(result.joins, all_links(result.seams), tolerance)
+  }
+
+  // No two points of one deck become one.
+  claim if succeeds { keeps_decks_apart(result.joins) }
+
   var found = List<Seam>(), links = List<Link>()
-  for mate in mates {
+  for at, mate in mates {
+    invariant are_seams_of(found, models, mates[..at], tolerance)
+    invariant identical(links, all_links(found))
     invariant every link in links {
       is_mated(models, mates, link.left.item()) and is_mated(models, mates, link.right.item())
     }
@@ -37,16 +59,6 @@ pub fn join(models: [Deck], mates: [Mate], tolerance: F64) -> Joining {
   Joining { joins: merge(models, links, tolerance), seams: found }
 }
 
-spec fn is_mated(models: [Deck], mates: [Mate], item: Item) -> Bool {
-  any mate in mates {
-    seams.is_on(models, mate.left, item) or seams.is_on(models, mate.right, item)
-  }
-}
-
-spec fn is_linked(links: [Link], item: Item) -> Bool {
-  any link in links { link.left.item() == item or link.right.item() == item }
-}
-
 fn merge(models: [Deck], links: [Link], tolerance: F64) -> Map<Item, Item> {
   claim if succeeds {
     every dropped, kept in result { is_linked(links, dropped) and is_linked(links, kept) }
@@ -56,9 +68,23 @@ fn merge(models: [Deck], links: [Link], tolerance: F64) -> Map<Item, Item> {
     every dropped, kept in result { kept.deck < dropped.deck and not result.has(kept) }
   }
 
+  claim if succeeds { joins_each(result, links) }
+  claim if succeeds { follows_links(result, links) }
+  claim if succeeds { are_replaceable(result, links, tolerance) }
+  claim if succeeds { keeps_decks_apart(result) }
+
   var ends = Map<Item, End>(), parents = Map<Item, Item>()
-  for link in links {
+  for at, link in links {
     invariant leads_to_earlier_decks(parents)
+    invariant follows_links(parents, links)
+    invariant every item, end in ends {
+      end.item() == item and seams.is_among(all_ends(links), end)
+    }
+
+    invariant every done in links[..at] {
+      root_of(parents, done.left.item()) == root_of(parents, done.right.item())
+    }
+
     invariant every child, parent in parents {
       is_linked(links, child) and is_linked(links, parent)
     }
@@ -69,12 +95,25 @@ fn merge(models: [Deck], links: [Link], tolerance: F64) -> Map<Item, Item> {
     b = root(parents, link.right.item())
     if a == b { continue }
     if a.deck == b.deck { fail collapsed(models, ends[a], ends[b]) }
+    spec before = parents
     if a.deck < b.deck { parents[b] = a } else { parents[a] = b }
+    spec child = if a.deck < b.deck { b } else { a }
+    prove every done in links[..=at] {
+      root_of(parents, done.left.item()) == root_of(parents, done.right.item())
+    } by {
+      root_after_linking(before, parents, child, done.left.item())
+      root_after_linking(before, parents, child, done.right.item())
+    }
   }
 
   // `members` has the point that each deck has given up to each kept point.
   var joins = Map<Item, Item>(), members = Map<(Item, Size), Item>()
-  for dropped in parents.keys() {
+  for at, dropped in parents.keys() {
+    invariant every done in parents.keys()[..at] { joins.has(done) }
+    invariant every child, kept in joins { kept == root_of(parents, child) }
+    invariant every child, kept in joins { members.get((kept, child.deck)) == child }
+    invariant follows_links(joins, links)
+    invariant are_replaceable(joins, links, tolerance)
     invariant every child, kept in joins {
       parents.has(child)
         and not parents.has(kept)
@@ -99,9 +138,41 @@ spec fn leads_to_earlier_decks(parents: Map<Item, Item>) -> Bool {
   every child, parent in parents { parent.deck < child.deck }
 }
 
+spec fn root_of(parents: Map<Item, Item>, item: Item) -> Item {
+  decreases item.deck
+
+  if parents.get(item) is some(parent) and parent.deck < item.deck {
+    root_of(parents, parent)
+  } else {
+    item
+  }
+}
+
+// Giving one root another as its parent moves just the points that led to it.
+proof fn root_after_linking(
+  before: Map<Item, Item>,
+  after: Map<Item, Item>,
+  child: Item,
+  item: Item,
+) {
+  require leads_to_earlier_decks(after), not before.has(child)
+  require after.get(child) is some(parent) and not after.has(parent)
+  require every other: Item { other == child or after.get(other) == before.get(other) }
+  decreases item.deck
+  claim root_of(after, item)
+    == if root_of(before, item) == child { after[child] } else { root_of(before, item) }
+
+  if before.get(item) is some(parent) { root_after_linking(before, after, child, parent) }
+}
+
 fn root(parents: Map<Item, Item>, item: Item) -> Item {
   proved require leads_to_earlier_decks(parents)
   claim not parents.has(result)
+  claim result == root_of(parents, item)
+  claim every group: Set<Item> {
+    if stays_in(group, parents) { group.has(result) == group.has(item) }
+  }
+
   claim result == item
     or (result.deck < item.deck and any _, parent in parents { parent == result })
 
@@ -119,6 +190,8 @@ fn collapsed(models: [Deck], a: End, b: End) -> Refusal {
 
 // Every card that named the dropped point has to mean the same with the kept one.
 fn check_replaceable(models: [Deck], dropped: End, kept: End, tolerance: F64) {
+  claim succeeds == is_replaceable(dropped.point, kept.point, tolerance)
+
   has_same_directions = match (dropped.point.displacement, kept.point.displacement) {
     (some(a), some(b)) => a.has_directions_of(b, tolerance)
     (none, none) => true

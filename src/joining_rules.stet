@@ -1,0 +1,79 @@
+// The terms that the claims on joining are written in.
+part of joining
+
+spec fn is_mated(models: [Deck], mates: [Mate], item: Item) -> Bool {
+  any mate in mates {
+    seams.is_on(models, mate.left, item) or seams.is_on(models, mate.right, item)
+  }
+}
+
+spec fn are_seams_of(found: [Seam], models: [Deck], mates: [Mate], tolerance: F64) -> Bool {
+  found.size == mates.size and every at, seam in found {
+    seam.mate == mates[at]
+      and seam.links.size > 0
+      and seam.links_only_coincident(models, tolerance)
+      and seam.links_all_coincident(models, tolerance)
+  }
+}
+
+spec fn all_links(found: [Seam]) -> [Link] { found.flat_map(seam => seam.links) }
+
+spec fn joins_each(joins: Map<Item, Item>, links: [Link]) -> Bool {
+  every link in links {
+    (left, right) = (link.left.item(), link.right.item())
+    (joins.get(left) else left) == (joins.get(right) else right)
+  }
+}
+
+// If no link leads out of a group of points, then no join does.
+spec fn follows_links(joins: Map<Item, Item>, links: [Link]) -> Bool {
+  every group: Set<Item> {
+    if is_closed(group, links) { stays_in(group, joins) }
+  }
+}
+
+spec fn is_closed(group: Set<Item>, links: [Link]) -> Bool {
+  every link in links { group.has(link.left.item()) == group.has(link.right.item()) }
+}
+
+spec fn stays_in(group: Set<Item>, joins: Map<Item, Item>) -> Bool {
+  every dropped, kept in joins { group.has(dropped) == group.has(kept) }
+}
+
+spec fn are_replaceable(joins: Map<Item, Item>, links: [Link], tolerance: F64) -> Bool {
+  every dropped, kept in joins {
+    any a in all_ends(links) {
+      any b in all_ends(links) {
+        a.item() == dropped and b.item() == kept and is_replaceable(a.point, b.point, tolerance)
+      }
+    }
+  }
+}
+
+spec fn all_ends(links: [Link]) -> [End] {
+  claim every link in links {
+    seams.is_among(result, link.left) and seams.is_among(result, link.right)
+  }
+
+  links.map(link => link.left) + links.map(link => link.right)
+}
+
+spec fn is_replaceable(dropped: Point, kept: Point, tolerance: F64) -> Bool {
+  geometry.distance(dropped.position, kept.position) <= tolerance
+    and dropped.fixed == kept.fixed
+    and (dropped.displacement is none) == (kept.displacement is none)
+    and if dropped.displacement is some(a) and kept.displacement is some(b) {
+      a.has_directions_of(b, tolerance)
+    }
+}
+
+spec fn keeps_decks_apart(joins: Map<Item, Item>) -> Bool {
+  every a, a_kept in joins {
+    a.deck != a_kept.deck
+      and every b, b_kept in joins { a == b or a.deck != b.deck or a_kept != b_kept }
+  }
+}
+
+spec fn is_linked(links: [Link], item: Item) -> Bool {
+  any link in links { link.left.item() == item or link.right.item() == item }
+}
