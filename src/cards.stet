@@ -52,8 +52,12 @@ pub fn identify(raw: RawCard) -> (CardType, Id) {
   (card_type, id)
 }
 
+pub spec fn defines(raw: RawCard, id: Id) -> Bool { identify(raw) returns (_, own) and own == id }
+
 // `points` has the numbers of all the deck's points, in order.
 pub fn parse(raw: RawCard, points: [IdNumber]) -> Card {
+  claim if succeeds { defines(raw, result.id) }
+
   (card_type, id) = identify(raw)
   var fields = List<Field>()
   for index, slot in card_type.slots { fields.push(parse_field(raw, index + 1, slot, id)) }
@@ -153,6 +157,10 @@ pub data BadList { message: Text }
 // Reads a list such as `1 2 10 THRU 20`. A range stands for those of the deck's `points` that are
 // in it. It can't stay a range, since it would lose renumbered points and gain other decks'.
 pub fn point_list(fields: [Text], points: [IdNumber]) -> List<Id> {
+  claim if succeeds {
+    every id in result { id.kind is :point }
+  }
+
   words = fields.filter(field => not field.is_empty())
   var listed = List<Id>(), at = 0
   while at < words.size {

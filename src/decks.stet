@@ -1,7 +1,7 @@
 // One team's model, checked to be complete in itself.
 import ./cards { Card }
 import ./faces
-import ./ids { Id, IdNumber }
+import ./ids { Id, IdNumber, Item }
 import ./reading { Comment, Problem }
 
 pub type Deck {
@@ -14,6 +14,23 @@ pub type Deck {
   pub readonly skipped_lines: Int,
 }
   claim every card in @cards { is_resolved(card, @definitions) }
+  // An identifier leads to a card that defines it, which is the only one unless it's a set's.
+  claim every id, at in @definitions { at < @cards.size and @cards[at].id == id }
+  claim every at, card in @cards {
+    @definitions.get(card.id) is some(first)
+      and (first == at or card.id.kind is :load | :constraint)
+  }
+  claim has_own_points(@faces, @definitions)
+
+spec fn has_own_points(declared: Map<Text, Set<Id>>, definitions: Map<Id, Size>) -> Bool {
+  every _, face in declared {
+    every id in face { id.kind is :point and definitions.has(id) }
+  }
+}
+
+pub spec fn is_defined(models: [Deck], item: Item) -> Bool {
+  item.deck < models.size and models[item.deck].definitions.has(item.id)
+}
 
 spec fn is_resolved(card: Card, definitions: Map<Id, Size>) -> Bool {
   every field in card.fields {
@@ -31,7 +48,17 @@ pub fn parse(name: Str, file: [u8]) -> Deck {
   if listing.cards.is_empty() { fail Problem { line: 1, message: "there are no cards" } }
 
   var definitions = Map<Id, Size>(), points = List<IdNumber>()
+  spec raws = listing.cards
   for at, raw in listing.cards {
+    invariant every id, first in definitions { first < at and cards.defines(raws[first], id) }
+    invariant every done in 0..at {
+      every id: Id {
+        if cards.defines(raws[done], id) {
+          definitions.get(id) is some(first) and (first == done or id.kind.is_set)
+        }
+      }
+    }
+
     (_, id) = cards.identify(raw)
     if definitions.get(id) is some(first) {
       if id.kind.is_set { continue }
@@ -45,7 +72,11 @@ pub fn parse(name: Str, file: [u8]) -> Deck {
 
   points.sort()
   var parsed = List<Card>(), declared = Map<Text, Set<Id>>()
-  for raw in take listing.cards {
+  for at, raw in take listing.cards {
+    invariant parsed.size == at
+      and every done, card in parsed { cards.defines(raws[done], card.id) }
+    invariant has_own_points(declared, definitions)
+
     card = cards.parse(raw, points)
     check_references(card, definitions)
     add_faces(edit declared, card.comments, points, definitions)
@@ -83,6 +114,9 @@ fn add_faces(
   points: [IdNumber],
   definitions: Map<Id, Size>,
 ) {
+  proved require has_own_points(declared, definitions)
+  claim has_own_points(declared, definitions)
+
   for comment in comments {
     if not faces.is_declaration(comment) { continue }
 

@@ -15,6 +15,9 @@ pub fn is_declaration(comment: Comment) -> Bool {
 // `points` has the numbers of all the deck's points, in order.
 pub fn parse(comment: Comment, points: [IdNumber]) -> Declaration {
   require is_declaration(comment)
+  claim if succeeds {
+    every id in result.points { id.kind is :point }
+  }
 
   (code, _remark) = comment.text[keyword.size..].cut('$')
   words = code.utf8_lossy().replace(",", " ").words().map(word => copy word)
