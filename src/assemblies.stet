@@ -12,39 +12,80 @@ pub type Assembly {
 }
   claim numbering.is_one_to_one(@numbers)
   claim numbering.changes_only_collisions(@numbers)
+  claim are_sound(@joins, @decks)
+  // Every identifier of every deck has a number, which is of its own kind.
+  claim every item: Item {
+    if decks.is_defined(@decks, item) { @numbers.has(@joins.get(item) else item) }
+  }
+  claim every item, id in @numbers {
+    decks.is_defined(@decks, item) and id.kind == item.id.kind and not @joins.has(item)
+  }
 
-pub fn Assembly.new(take decks: List<Deck>, take joins: Map<Item, Item>) -> Assembly {
+// Joins are between the decks' own points, and a point that takes another's place is still there.
+pub spec fn are_sound(joins: Map<Item, Item>, models: [Deck]) -> Bool {
+  every dropped, kept in joins {
+    decks.is_defined(models, dropped)
+      and decks.is_defined(models, kept)
+      and dropped.id.kind is :point
+      and kept.id.kind is :point
+      and not joins.has(kept)
+  }
+}
+
+pub fn Assembly.new(take models: List<Deck>, take joins: Map<Item, Item>) -> Assembly {
+  proved require are_sound(joins, models)
   claim if succeeds {
-    identical(result.joins, old joins) and identical(result.decks, old decks)
+    identical(result.joins, old joins) and identical(result.decks, old models)
   }
 
   var items = List<Item>()
-  for index, deck in decks {
-    for id, _ in deck.definitions { items.push(Item { deck: index, id }) }
+  for index, deck in models {
+    invariant every item in items { decks.is_defined(models, item) }
+    invariant every item: Item {
+      if item.deck < index and decks.is_defined(models, item) { items.has(item) }
+    }
+
+    for id, _ in deck.definitions {
+      invariant every item in items { decks.is_defined(models, item) }
+      invariant every item: Item {
+        if decks.is_defined(models, item)
+            and (item.deck < index or (item.deck == index and not _rest.has(item.id))) {
+          items.has(item)
+        }
+      }
+
+      items.push(Item { deck: index, id })
+    }
   }
 
   numbers = numbering.assign(items, joins)
-  Assembly { decks, joins, numbers }
+  Assembly { decks: models, joins, numbers }
 }
 
 // Returns what stands for `item` in the joined deck, which is itself unless it was joined.
 fn Assembly.survivor(self, item: Item) -> Item { @joins.get(item) else item }
 
-pub spec fn Assembly.is_numbered(self, item: Item) -> Bool { @numbers.has(@survivor(item)) }
+pub spec fn Assembly.number_of(self, item: Item) -> Id? { @numbers.get(@joins.get(item) else item) }
 
 pub fn Assembly.new_id(self, item: Item) -> Id {
+  // The program never asks for a number that isn't there.
+  proved require decks.is_defined(@decks, item)
+  claim never panics
+  claim result == @number_of(item) and result.kind == item.id.kind
+
   @numbers.get(@survivor(item)) else panic("a deck defines all that it refers to")
 }
 
 // Two things share a number exactly if they're one thing, or were joined into one.
 pub proof fn numbers_tell_things_apart(assembly: Assembly, a: Item, b: Item) {
-  require assembly.is_numbered(a), assembly.is_numbered(b)
+  require decks.is_defined(assembly.decks, a), decks.is_defined(assembly.decks, b)
 
   claim (assembly.new_id(a) == assembly.new_id(b)) == (assembly.survivor(a) == assembly.survivor(b))
 }
 
 // Returns a card of the deck at `deck` as it's to be written, or none if it's left out.
 pub fn Assembly.renumber(self, deck: Size, card: Card) -> Card? {
+  proved require deck < @decks.size and @decks[deck].cards.has(card)
   claim (result is none) == @joins.has(Item { deck, id: card.id })
 
   // A reference gets the number that its target's own card gets, and values don't change.

@@ -2,6 +2,7 @@
 // point of the earliest deck stands for all of it.
 part joining_rules
 
+import ./assemblies
 import ./decks { Deck }
 import ./geometry { Point }
 import ./ids { Item }
@@ -42,6 +43,8 @@ pub fn join(models: [Deck], mates: [Mate], tolerance: F64) -> Joining {
 
   // No two points of one deck become one.
   claim if succeeds { keeps_decks_apart(result.joins) }
+
+  claim if succeeds { assemblies.are_sound(result.joins, models) }
 
   var found = List<Seam>(), links = List<Link>()
   for at, mate in mates {

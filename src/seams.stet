@@ -24,6 +24,8 @@ pub fn End.label(self, models: [Deck]) -> Text { "{@point.id.describe()} of {mod
 pub fn gap(a: End, b: End) -> F64 { geometry.distance(a.point.position, b.point.position) }
 
 pub spec fn is_on(models: [Deck], side: Side, item: Item) -> Bool {
+  claim if result { decks.is_defined(models, item) and item.id.kind is :point }
+
   item.deck == side.deck
     and side.deck < models.size
     and models[side.deck].faces.get(side.face) is some(face)
