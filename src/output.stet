@@ -1,8 +1,10 @@
 // The two files that a run writes.
 import csv
 import ./assemblies { Assembly }
+import ./cards { Card }
+import ./decks
 import ./faces
-import ./ids { Item }
+import ./ids { Id, Item }
 import ./reading { Comment }
 import ./writing
 
@@ -39,24 +41,96 @@ fn add_comments(edit file: List<u8>, comments: [Comment]) {
   }
 }
 
-// Has a row for every identifier, in order of deck, kind and old number.
+// The rows are in order of deck, kind and old number.
 pub fn renumbering_map(assembly: Assembly) -> Text {
+  // Every identifier of every deck has its row, on a line of its own.
+  claim every item: Item {
+    if decks.is_defined(assembly.decks, item) { has_row(result, assembly, item) }
+  }
+
   var writer = csv.Writer.for_programs(',', line_ending: :lf)
   writer.write_row(["deck", "kind", "old", "new", "change", "joined_deck", "joined_old"])
   for index, deck in assembly.decks {
-    for id in deck.definitions.keys().sorted_by(id => (Int(id.kind), id.number)) {
-      item = Item { deck: index, id }
-      new = assembly.new_id(item)
-      change: List<Text> = if assembly.joins.get(item) is some(kept) {
-        ["joined", assembly.decks[kept.deck].name, "{kept.id.number}"]
-      } else {
-        [if new == id { "kept" } else { "renumbered" }, "", ""]
+    invariant is_at_new_line(writer)
+    invariant every item: Item {
+      if item.deck < index and decks.is_defined(assembly.decks, item) {
+        has_row(writer.pending_text(), assembly, item)
+      }
+    }
+
+    in_order = deck.definitions.keys().sorted_by(id => (Int(id.kind), id.number))
+    for at, id in in_order {
+      invariant is_at_new_line(writer)
+      invariant every item: Item {
+        if decks.is_defined(assembly.decks, item)
+            and (item.deck < index or (item.deck == index and in_order[..at].has(item.id))) {
+          has_row(writer.pending_text(), assembly, item)
+        }
       }
 
-      row: List<Text> = [deck.name, id.kind.name, "{id.number}", "{new.number}"]
-      writer.write_row(row + change)
+      add_row(edit writer, assembly, Item { deck: index, id })
     }
   }
 
   writer.take_text()
+}
+
+fn add_row(edit writer: csv.Writer, assembly: Assembly, item: Item) {
+  proved require decks.is_defined(assembly.decks, item) and is_at_new_line(writer)
+  claim is_at_new_line(writer) and has_row(writer.pending_text(), assembly, item)
+  claim every other: Item {
+    if decks.is_defined(assembly.decks, other)
+        and has_row((old writer).pending_text(), assembly, other) {
+      has_row(writer.pending_text(), assembly, other)
+    }
+  }
+
+  writer.write_row(map_row(assembly, item))
+}
+
+fn map_row(assembly: Assembly, item: Item) -> List<Text> {
+  proved require decks.is_defined(assembly.decks, item)
+
+  // A row gives the number that the joined deck uses, and the reason for it.
+  claim result.size == 7
+    and result[0] == assembly.decks[item.deck].name
+    and result[1] == item.id.kind.name
+  claim parsed_int(result[2]) == item.id.number
+  claim parsed_int(result[3]) == assembly.new_id(item).number
+  claim if assembly.joins.get(item) is some(kept) {
+    result[4] == "joined"
+      and result[5] == assembly.decks[kept.deck].name
+      and parsed_int(result[6]) == kept.id.number
+  } else {
+    result[4] == if result[2] == result[3] { "kept" } else { "renumbered" }
+  }
+
+  new = assembly.new_id(item)
+  change: List<Text> = if assembly.joins.get(item) is some(kept) {
+    ["joined", assembly.decks[kept.deck].name, "{kept.id.number}"]
+  } else {
+    [if new == item.id { "kept" } else { "renumbered" }, "", ""]
+  }
+
+  row: List<Text> = [
+    assembly.decks[item.deck].name,
+    item.id.kind.name,
+    "{item.id.number}",
+    "{new.number}",
+  ]
+  row + change
+}
+
+spec fn has_row(map: [u8], assembly: Assembly, item: Item) -> Bool {
+  require decks.is_defined(assembly.decks, item)
+
+  cells = map_row(assembly, item)
+  map.contains("\n" + csv.format_row(cells, cells.size, ',') + "\n")
+}
+
+spec fn is_at_new_line(writer: csv.Writer) -> Bool {
+  not writer.escapes_formulas()
+    and writer.separator_byte() == ','
+    and writer.row_ending() is :lf
+    and writer.pending_text().ends_with("\n")
 }
