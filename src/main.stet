@@ -43,6 +43,9 @@ table Cause     | exit_code: u8 {
 
 data Failure { cause: Cause, message: Text }
 
+// Only `save` changes a file.
+claim never uses files except [files.read, save]
+
 fn bad_arguments(message: Str) -> Failure { Failure { cause: :bad_arguments, message } }
 
 fn check_files(inputs: [cli.File], out: Path, map: Path) {
@@ -88,6 +91,10 @@ fn read_decks(files: [cli.File]) -> List<Deck> {
 }
 
 fn parse_mates(models: [Deck], texts: [Text]) -> List<Mate> {
+  claim if succeeds {
+    result.size == texts.size and every at, mate in result { mates.names(texts[at], mate, models) }
+  }
+
   texts.map(text => mates.parse(models, text) catch BadMate(bad) {
     fail bad_arguments("--mate {text}: {bad.message}")
   })
@@ -105,6 +112,24 @@ fn save(assembly: Assembly, out: Path, map: Path) {
 }
 
 fn run(options: Options) {
+  // What's saved is the decks that were read, joined by the mates and the tolerance that were
+  // given.
+  claim before save(saved, _, _) {
+    any joining.join(models, declared, tolerance) returned joined {
+      identical(saved.decks, models)
+        and identical(saved.joins, joined.joins)
+        and identical(tolerance, options.tolerance)
+        and (any read_decks(_) returned read { identical(read, models) })
+        and any parse_mates(_, texts) returned parsed {
+          texts == options.mates and parsed == declared
+        }
+    }
+  }
+
+  // Nothing is refused once saving has begun.
+  claim if fails Failure(failure) and failure.cause is not :unwritable { save never called }
+  claim if succeeds { save returned _ }
+
   out = options.out.path()
   map = options.map.path()
   models = {

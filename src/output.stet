@@ -9,21 +9,32 @@ import ./reading { Comment }
 import ./writing
 
 pub fn joined_deck(assembly: Assembly) -> List<u8> {
+  // Every card is written, renumbered, unless it's a point that was joined to another.
+  claim every index, deck in assembly.decks { has_cards(result, assembly, index, deck.cards.size) }
+
   var file = copy "BEGIN BULK\n".bytes
   for index, deck in assembly.decks {
-    file.extend("$\n$ ---- {deck.name} ----\n")
-    for card in deck.cards {
-      add_comments(edit file, card.comments)
-      new = assembly.renumber(index, card) else continue
-      var fields: List<Text> = ["{new.id.number}"]
-      for field in new.fields { fields.push(field.text()) }
-      file.extend(writing.card(new.card_type.title(), fields))
+    invariant every done in 0..index {
+      has_cards(file, assembly, done, assembly.decks[done].cards.size)
     }
 
+    spec earlier = file
+    file.extend("$\n$ ---- {deck.name} ----\n")
+    for at, card in deck.cards {
+      invariant earlier.is_prefix_of(file) and has_cards(file, assembly, index, at)
+
+      add_comments(edit file, card.comments)
+      new = assembly.renumber(index, card) else continue
+      file.extend(card_lines(new))
+    }
+
+    spec with_cards = file
     add_comments(edit file, deck.closing_comments)
 
     // The faces are declared afresh, so that the joined deck can be mated in its turn.
     for name, points in deck.faces {
+      invariant with_cards.is_prefix_of(file)
+
       new_points = points.map(id => assembly.new_id(Item { deck: index, id }))
       file.extend(faces.write("{deck.name}:{name}", new_points))
     }
@@ -33,7 +44,43 @@ pub fn joined_deck(assembly: Assembly) -> List<u8> {
   file
 }
 
+// The file has the first `count` cards of the deck at `index`.
+spec fn has_cards(file: [u8], assembly: Assembly, index: Size, count: Int) -> Bool {
+  require index < assembly.decks.size and count <= assembly.decks[index].cards.size
+
+  every at in 0..count {
+    if assembly.renumber(index, assembly.decks[index].cards[at]) is some(new) {
+      file.contains(card_lines(new))
+    }
+  }
+}
+
+fn card_lines(card: Card) -> Text { writing.card(card.card_type.title(), field_texts(card)) }
+
+fn field_texts(card: Card) -> List<Text> {
+  // The card's own number comes first, and then each of its fields in its place.
+  claim result.size == card.fields.size + 1 and parsed_int(result[0]) == card.id.number
+  claim every at, field in card.fields {
+    match field {
+      :reference(id) => parsed_int(result[at + 1]) == id.number
+      :value(text) => result[at + 1] == text
+    }
+  }
+
+  var texts: List<Text> = ["{card.id.number}"]
+  for at, field in card.fields {
+    invariant texts.size == at + 1 and parsed_int(texts[0]) == card.id.number
+    invariant every done in 0..at { texts[done + 1] == card.fields[done].text() }
+
+    texts.push(field.text())
+  }
+
+  texts
+}
+
 fn add_comments(edit file: List<u8>, comments: [Comment]) {
+  claim (old file).is_prefix_of(file)
+
   for comment in comments {
     if faces.is_declaration(comment) { continue }
     file.extend(comment.text)
