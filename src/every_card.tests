@@ -1,0 +1,189 @@
+// Runs the command on decks that have every type of card, and checks each field that it writes.
+// Cards stay in their order, so a thing is recognized by its place, and not by the map.
+import random
+import server/scenarios { read_file, run_command, write_file }
+import ./card_types { CardType }
+import ./main
+import ./teams { Team, Thing }
+
+data Face { team: Int, face: Int }
+data Owned { team: Int, thing: Thing }
+data Written { name: Text, room: Int, fields: List<Text> }
+
+fn point_of(team: Int, number: Int) -> Owned {
+  Owned { team, thing: Thing { kind: "point", number } }
+}
+
+// Returns the point of the earliest team that a chain of mates reaches at this point's site.
+fn keeper(drawn: [Team], mates: [(Face, Face)], owned: Owned) -> Owned {
+  if owned.thing.kind != "point" { return owned }
+
+  site = drawn[owned.team].sites[owned.thing.number]
+  var reached: List<Owned> = [owned]
+  for _ in drawn {
+    for (left, right) in mates {
+      a = point_at(drawn, left, site) else continue
+      b = point_at(drawn, right, site) else continue
+      if reached.has(a) or reached.has(b) { reached.extend([a, b]) }
+    }
+  }
+
+  reached.min_by(point => point.team) else panic("it reaches itself")
+}
+
+fn point_at(drawn: [Team], face: Face, site: Int) -> Owned? {
+  team = drawn[face.team]
+  point_of(face.team, try team.faces[face.face].first_where(point => team.sites[point] == site))
+}
+
+// Reads just the forms that a joined deck should have, without the program's own reader.
+fn read_cards(deck: Str) -> List<Written> {
+  var cards = List<Written>()
+  for line in deck.lines() {
+    if line is "BEGIN BULK" | "ENDDATA" or line.starts_with("$") { continue }
+
+    head = line.cut(',').0.first_bytes(8).trim()
+    (count, width) = if head.has('*') { (4, 16) } else { (8, 8) }
+    var fields = line.split(',').map(field => copy field).split_off(1)
+    if not line.has(',') {
+      fields = line.pad_end(8).bytes[8..].chunks(width).map(field => field.trim().utf8_lossy())
+    }
+
+    expect fields.size <= count
+    fields.grow_to(count, "")
+    if head is "+" | "*" {
+      cards[cards.size - 1].fields.append(fields)
+    } else {
+      room = if line.has(',') { Int.max_value() } else { width }
+      cards.push(Written { name: head.trim_suffix("*"), room, fields })
+    }
+  }
+
+  cards
+}
+
+// Returns a real's significant digits, and the nearest float.
+fn meaning(real: Str) -> (Text, F64) {
+  end = 1 + (real.bytes[1..].find_in(ascii_set("EeDd+-")) else real.size - 1)
+  power = if end == real.size { "0" } else { real[end..].trim_chars(ascii_set("EeDd")) }
+  value = "{real[..end]}e{power}".to_float() else panic("it should be a real")
+  (real[..end].replace(".", "").trim_chars(ascii_set("+-0")), value)
+}
+
+// Pairs each card that should have been written with the one that was.
+fn pair_cards(
+  drawn: [Team],
+  mates: [(Face, Face)],
+  written: [Written],
+) -> List<(Int, teams.Card, Written)> {
+  var pairs = List<(Int, teams.Card, Written)>()
+  for team in 0..drawn.size {
+    for card in drawn[team].cards {
+      own = Owned { team, thing: card.own }
+      if keeper(drawn, mates, own) == own { pairs.push((team, card, written[pairs.size])) }
+    }
+  }
+
+  expect pairs.size == written.size
+  pairs
+}
+
+// Returns the number on each thing's own card.
+fn read_numbers(pairs: [(Int, teams.Card, Written)]) -> Map<Owned, Text> {
+  var numbers = Map<Owned, Text>(), asked = Set<Thing>(), given = Set<(Text, Text)>()
+  for (team, card, written) in pairs {
+    own = Owned { team, thing: card.own }
+    number = written.fields[0]
+    if numbers.get(own) is some(set_number) {
+      expect number == set_number
+      continue
+    }
+
+    // The first to ask for a number keeps it, and no two things share one.
+    expect (number == "{card.own.number}") == not asked.has(card.own)
+    expect number.size <= 8 and not given.has((card.own.kind, number))
+    asked.add(card.own)
+    given.add((card.own.kind, number))
+    numbers[own] = number
+  }
+
+  numbers
+}
+
+fn expect_card(card: teams.Card, written: Written, number_of: fn(Thing) -> Text) {
+  expect written.name == card.name
+  if card.typed.all(field => field.size <= 8) { expect written.room == 8 }
+  if card.typed.all(field => field.size <= 16) { expect written.room <= 16 }
+
+  for at in 0..max(card.cells.size, written.fields.size - 1) {
+    field = written.fields.get(at + 1) else ""
+    match card.cells.get(at) else teams.Cell.value("") {
+      :reference(thing) => expect field == number_of(thing)
+      :value(text) if text.size <= min(written.room, 16) => expect field == text
+      :value(text) => expect meaning(field) == meaning(text) and field.has('.')
+    }
+  }
+}
+
+fn expected_map(drawn: [Team], mates: [(Face, Face)], numbers: Map<Owned, Text>) -> Text {
+  var map = "deck,kind,old,new,change,joined_deck,joined_old\n"
+  for team in 0..drawn.size {
+    things = Set.of(drawn[team].cards.map(card => copy card.own)).keys()
+    for kind in ["point", "element", "property", "material", "frame", "load", "constraint"] {
+      for thing in things.filter(thing => thing.kind == kind).sorted_by(thing => thing.number) {
+        kept = keeper(drawn, mates, Owned { team, thing })
+        change = if kept.team != team {
+          "joined,t{kept.team},{kept.thing.number}"
+        } else if numbers[kept] == "{thing.number}" {
+          "kept,,"
+        } else {
+          "renumbered,,"
+        }
+
+        map.add("t{team},{kind},{thing.number},{numbers[kept]},{change}\n")
+      }
+    }
+  }
+
+  map
+}
+
+test "a drawn deck has every type of card" {
+  var rng = random.new(1)
+  expect Set.of(teams.draw(edit rng).cards.map(card => copy card.name))
+    == Set.of(CardType.all.map(card_type => card_type.title()))
+}
+
+test "on every type of card, references lead to the same things and values keep their digits" (
+  seed: u64,
+) with scenarios {
+  var rng = random.new(seed), mates = List<(Face, Face)>(), options = ""
+  drawn = List.filled_by(3, _ => teams.draw(edit rng))
+  for _ in 0..rng.below(5) {
+    left = Face { team: rng.below(3), face: rng.below(2) }
+    right = Face { team: (left.team + rng.between(1, 2)) % 3, face: rng.below(2) }
+    options.add(" --mate t{left.team}:f{left.face}=t{right.team}:f{right.face}")
+    mates.push((left, right))
+  }
+
+  scenarios.run(main.main, autostart: false, () => {
+    for at, team in drawn { write_file("t{at}", team.text) }
+    expect run_command("t0 t1 t2 -o out -m map{options}").exit_code == 0
+
+    deck = read_file("out") else panic("it was written")
+    pairs = pair_cards(drawn, mates, read_cards(deck))
+    numbers = read_numbers(pairs)
+    for (team, card, written) in pairs {
+      expect_card(card, written, thing => numbers[keeper(drawn, mates, Owned { team, thing })])
+    }
+
+    for team in 0..3 {
+      for face, points in drawn[team].faces {
+        listed = points.map(point => copy numbers[keeper(drawn, mates, point_of(team, point))])
+        expect deck.contains("\n$FACE t{team}:f{face} {listed.join(" ")}\n")
+      }
+    }
+
+    expect read_file("map") == expected_map(drawn, mates, numbers)
+  })
+}
