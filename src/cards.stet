@@ -104,6 +104,18 @@ fn wrong_field(raw: RawCard, at: Size, expected: Str) -> Problem {
 }
 
 fn parse_field(raw: RawCard, at: Size, slot: Slot, own: Id) -> Field {
+  spec written = field_at(raw, at)
+
+  // A value is as it was written, and isn't a number that a solver would follow to another card.
+  claim if succeeds and result is :value(kept) {
+    kept == written and (slot.target is none or (parsed_int(kept) else 0) <= 0)
+  }
+
+  claim if succeeds and result is :reference(id) {
+    id.kind == slot.target
+      and if written == "" { id.number == own.number } else { parsed_int(written) == id.number }
+  }
+
   text = field_at(raw, at)
 
   // This is spelled out, since the element and the property may not get the same new number.
