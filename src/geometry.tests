@@ -67,3 +67,11 @@ test "systems have the same directions if only an origin that doesn't matter dif
   expect not directions("CORD2C", aside).has_directions_of(cylinder, 1e-4)
   expect not directions("CORD2S", raised).has_directions_of(directions("CORD2S", upright), 1e-4)
 }
+
+test "a point is refused if its system carries it beyond the largest float" {
+  turned = "CORD2R,7,,0.,0.,0.,0.,0.,1.\n,1.,1.,0."
+  expect point("GRID,1,7,1.7+308,1.7+308\n{turned}") fails Problem {
+    line: 1,
+    message: "point 1 has a coordinate that's too large",
+  }
+}

@@ -188,3 +188,43 @@ test "sets that collide stay separate, with a warning" with scenarios {
       == true
   })
 }
+
+test "whatever fails, each file is whole, and the deck is never newer than the map" with scenarios {
+  with_tool(() => {
+    expect run_command("a.bdf b.bdf -o whole_out -m whole_map").exit_code == 0
+    ended = simulate(() => run_command("a.bdf b.bdf -o out -m map"))
+    scenarios.power_loss()
+
+    (deck, map) = (read_file("out"), read_file("map"))
+    expect map == "old map" or map == read_file("whole_map")
+    if ended.exit_code == 0 or deck != "old deck" {
+      expect deck == read_file("whole_out") and map == read_file("whole_map")
+    }
+
+    if ended.exit_code is 1 | 2 { expect deck == "old deck" and map == "old map" }
+  })
+}
+
+test "a mate needs a face on each side" with scenarios {
+  with_tool(() => {
+    command = "a.bdf b.bdf -o out -m map --mate"
+    expect_failure("{command} a=b", 2, "--mate a=b: it should be DECK:FACE=DECK:FACE")
+    expect_failure(
+      "{command} a:x=b:x",
+      2,
+      "--mate a:x=b:x: a has no face called x (it has no $FACE lines)",
+    )
+  })
+}
+
+test "a warning counts the points with no partner that it doesn't list" with scenarios {
+  with_tool(() => {
+    write_file(
+      "a.bdf",
+      "$FACE f 1 THRU 13\n" + List.filled_by(13, x => "GRID,{x + 1},,{x}.\n").join(""),
+    )
+    write_file("b.bdf", "$FACE f 1\nGRID,1\n")
+    expect run_command("a.bdf b.bdf -o out -m map --mate a:f=b:f").stderr
+      .ends_with("a:f has no partner there for points 2, 3, 4, 5, 6, 7, 8, 9, 10, 11 and 2 more\n")
+  })
+}
