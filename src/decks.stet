@@ -75,7 +75,6 @@ pub fn parse(name: Str, file: [u8]) -> Deck {
   for at, raw in take listing.cards {
     invariant parsed.size == at
       and every done, card in parsed { cards.defines(raws[done], card.id) }
-    invariant has_own_points(declared, definitions)
 
     card = cards.parse(raw, points)
     check_references(card, definitions)

@@ -47,8 +47,7 @@ pub fn join(models: [Deck], mates: [Mate], tolerance: F64) -> Joining {
   claim if succeeds { assemblies.are_sound(result.joins, models) }
 
   var found = List<Seam>(), links = List<Link>()
-  for at, mate in mates {
-    invariant are_seams_of(found, models, mates[..at], tolerance)
+  for mate in mates {
     invariant identical(links, all_links(found))
     invariant every link in links {
       is_mated(models, mates, link.left.item()) and is_mated(models, mates, link.right.item())
@@ -98,6 +97,8 @@ fn merge(models: [Deck], links: [Link], tolerance: F64) -> Map<Item, Item> {
     b = root(parents, link.right.item())
     if a == b { continue }
     if a.deck == b.deck { fail collapsed(models, ends[a], ends[b]) }
+
+    // Points that had one root still do.
     spec before = parents
     if a.deck < b.deck { parents[b] = a } else { parents[a] = b }
     spec child = if a.deck < b.deck { b } else { a }

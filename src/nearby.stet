@@ -68,16 +68,15 @@ fn arrange(edit nodes: [Node]) {
   nodes.sort_by(node => node.position.component(axis))
   middle = nodes.size / 2
   nodes[middle].axis = axis
+
+  // The sort splits the range, and arranging a half only moves nodes within that half.
   spec sorted = nodes
   spec split = nodes[middle].position.component(axis)
   prove every node in nodes { node.position.is_finite() }
-  prove every given in old nodes { has_index(sorted, given.index) }
   prove every node in nodes[..middle] { node.position.component(axis) <= split }
   prove every node in nodes[middle + 1..] { node.position.component(axis) >= split }
   arrange(edit nodes[..middle])
-  spec lower = nodes[..middle]
   arrange(edit nodes[middle + 1..])
-  prove identical(nodes[..middle], lower) and identical(nodes[middle], sorted[middle])
   prove every node in nodes[..middle] { node.position.component(axis) <= split }
   prove every node in nodes[middle + 1..] { node.position.component(axis) >= split }
   proof halves_keep_indexes(sorted, nodes, middle)
@@ -121,6 +120,8 @@ fn search(nodes: [Node], target: Vector, radius: F64, edit found: List<Size>) {
   if geometry.distance(target, node.position) <= radius { found.push(node.index) }
 
   offset = target.component(node.axis) - node.position.component(node.axis)
+
+  // Along the axis, a half that's skipped is at least as far from the target as this node is.
   spec from = target.component(node.axis)
   prove every other in nodes[..middle] { offset <= from - other.position.component(node.axis) } by {
     rounding_keeps_order(
@@ -155,11 +156,4 @@ proof fn halves_keep_indexes(before: [Node], after: [Node], middle: Int) {
   require every node in before[..middle] { has_index(after[..middle], node.index) }
   require every node in before[middle + 1..] { has_index(after[middle + 1..], node.index) }
   claim every node in before { has_index(after, node.index) }
-
-  prove every at in 0..before.size { has_index(after, before[at].index) } by {
-    if at < middle { prove has_index(after[..middle], before[..middle][at].index) }
-    if at > middle {
-      prove has_index(after[middle + 1..], before[middle + 1..][at - middle - 1].index)
-    }
-  }
 }

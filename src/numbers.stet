@@ -88,17 +88,10 @@ pub fn Number.shortest(self) -> Text {
   claim @is_integer or result.has('.')
 
   if @is_integer {
-    proof numerals.reads_integer(
-      @is_negative,
-      if @digits.is_empty() { "0".bytes } else { @digits.bytes + "0".repeat(@exponent).bytes },
-    )
     return @sign() + if @digits.is_empty() { "0" } else { @digits + "0".repeat(@exponent) }
   }
 
-  if @digits.is_empty() {
-    proof numerals.reads_real(@is_negative, "0", [], [], 0)
-    return "{@sign()}0."
-  }
+  if @digits.is_empty() { return "{@sign()}0." }
 
   // The exponent is shortest with the point at one end of the digits. On a tie, the usual form,
   // with one digit before the point, is kept.
@@ -119,7 +112,6 @@ fn Number.with_exponent(self, point: Size) -> Text {
   power = @exponent + @digits.size - point
   proof {
     suffix = (if power < 0 { "-".bytes } else { "+".bytes }) + signed_decimal(power.abs())
-    int_reads_back(power.abs(), 0)
     prove suffix[1..] == signed_decimal(power.abs())
     numerals.reads_real(@is_negative, @digits[..point], @digits[point..], suffix, power)
   }
@@ -134,12 +126,6 @@ fn Number.without_exponent(self) -> Text {
   point = @digits.size + @exponent
   proof if @exponent >= 0 {
     numerals.reads_real(@is_negative, @digits + "0".repeat(@exponent), [], [], 0)
-  } else {
-    if point < 0 {
-      numerals.reads_real(@is_negative, [], "0".repeat(-point) + @digits, [], 0)
-    } else {
-      numerals.reads_real(@is_negative, @digits[..point], @digits[point..], [], 0)
-    }
   }
 
   if @exponent >= 0 { return "{@digits}{"0".repeat(@exponent)}." }

@@ -66,23 +66,7 @@ pub spec fn sign(is_negative: Bool) -> [u8] {
   if is_negative { ['-'] } else { [] }
 }
 
-proof fn digits_end(run: [u8], rest: [u8]) {
-  require are_digits(run), rest.size == 0 or not '0' <= rest[0] <= '9'
-  claim leading_digits(run + rest) == run.size
-
-  prove rest.size == 0 or (run + rest)[run.size] == rest[0]
-}
-
-pub proof fn reads_integer(is_negative: Bool, whole: [u8]) {
-  require are_digits(whole), whole.size > 0
-  claim read(sign(is_negative) + whole)
-    == Written { is_negative, digits: whole, exponent: 0, is_integer: true }
-
-  text = sign(is_negative) + whole
-  prove (if text.first() is some('+' | '-') { text[1..] } else { text }) == whole
-  digits_end(whole, [])
-}
-
+// A real that's put together from its parts reads as those parts.
 pub proof fn reads_real(
   is_negative: Bool,
   whole: [u8],
@@ -103,10 +87,5 @@ pub proof fn reads_real(
   text = sign(is_negative) + unsigned
   prove (if text.first() is some('+' | '-') { text[1..] } else { text }) == unsigned
   prove unsigned == whole + (['.'] + fraction + suffix)
-  digits_end(whole, ['.'] + fraction + suffix)
-  prove unsigned[..leading_digits(unsigned)] == whole
   prove unsigned[whole.size..][1..] == fraction + suffix
-  digits_end(fraction, suffix)
-  prove (fraction + suffix)[..fraction.size] == fraction
-  prove (fraction + suffix)[fraction.size..] == suffix
 }

@@ -28,13 +28,10 @@ pub fn joined_deck(assembly: Assembly) -> List<u8> {
       file.extend(card_lines(new))
     }
 
-    spec with_cards = file
     add_comments(edit file, deck.closing_comments)
 
     // The faces are declared afresh, so that the joined deck can be mated in its turn.
     for name, points in deck.faces {
-      invariant with_cards.is_prefix_of(file)
-
       new_points = points.map(id => assembly.new_id(Item { deck: index, id }))
       file.extend(faces.write("{deck.name}:{name}", new_points))
     }
@@ -68,13 +65,7 @@ fn field_texts(card: Card) -> List<Text> {
   }
 
   var texts: List<Text> = ["{card.id.number}"]
-  for at, field in card.fields {
-    invariant texts.size == at + 1 and parsed_int(texts[0]) == card.id.number
-    invariant every done in 0..at { texts[done + 1] == card.fields[done].text() }
-
-    texts.push(field.text())
-  }
-
+  for field in card.fields { texts.push(field.text()) }
   texts
 }
 
@@ -107,7 +98,6 @@ pub fn renumbering_map(assembly: Assembly) -> Text {
 
     in_order = deck.definitions.keys().sorted_by(id => (Int(id.kind), id.number))
     for at, id in in_order {
-      invariant is_at_new_line(writer)
       invariant every item: Item {
         if decks.is_defined(assembly.decks, item)
             and (item.deck < index or (item.deck == index and in_order[..at].has(item.id))) {

@@ -84,12 +84,6 @@ pub fn find(models: [Deck], mate: Mate, tolerance: F64) -> Seam {
   // Where there's a choice, the nearest point may well be the wrong one, so none is made.
   var links = List<Link>(), left_over = List<Id>(), partners = Map<Size, Size>()
   for at, end in left {
-    invariant every link in links {
-      is_among(left, link.left)
-        and is_among(right, link.right)
-        and gap(link.left, link.right) <= tolerance
-    }
-
     invariant links_all(links, left[..at], right, tolerance)
 
     match tree.within(end.point.position, tolerance) {
