@@ -26,7 +26,8 @@ That writes the same as [test/lander.bdf](test/lander.bdf) and [test/lander.csv]
   or a file that it can't read, and 3 if it can't write.
 
 Any card that isn't in this table is refused, since it might hold a reference that would go stale.
-To add a type, give it a row in [src/card_types.stet](src/card_types.stet).
+To add a type, give it a row in [src/card_types.stet](src/card_types.stet), and one in
+[src/teams.tests](src/teams.tests) so that the tests draw it.
 
 | Kind in the map | Cards |
 |-|-|
@@ -42,20 +43,45 @@ To add a type, give it a row in [src/card_types.stet](src/card_types.stet).
 about 11 seconds and 2.6 GB.
 
 ## How far it's checked
-**Proved:**
-- Once a card's references are found, each is to something in its own deck, and is rewritten to the
-  number that its target gets. Renumbering changes no other field.
+The proofs say what's true of a run that succeeds. That sound decks are accepted is only tested.
+
+**Proved, of references and numbers:**
+- Once a card's references are found, each leads to a card of its own deck, and is rewritten to the
+  number that this card gets. Renumbering changes no other field.
+- Every identifier of every deck has a number in the joined deck. It also has a row in the map, with
+  that number and whether it was kept, renumbered or joined.
 - Two things get one number only if they were joined. Anything that wasn't joined keeps its number,
   unless something else had the same one and has kept it.
-- Every joined point is on a face that a mate names. The point that takes its place is from an
-  earlier deck, and isn't itself left out.
-- The width that's chosen for a card holds each of its fields, and a field is either as it was
-  written or its number respelled. It's only tested that respelling keeps the value.
+- Every card that was read is written, except a point that was joined to another.
 
-**Checked on every run:** no point moves farther than the tolerance, no two points of one deck become
-one, and joined points agree on their displacement directions and permanent constraints.
+**Proved, of joining,** given where each face's points were placed and how distance is measured:
+- Each `--mate` pairs points of the two faces that it names. It pairs all that are within the
+  tolerance, both in distance and along each axis, and none that are farther apart.
+- The two points of each pair become one. Two points only become one if a chain of such pairs leads
+  from one to the other, so separate mates stay separate even in one place.
+- The point that takes another's place is from an earlier deck, and isn't itself left out.
 
-**Only tested:** reading and writing lines, which fields are references, the arithmetic of coordinate
-systems, finding every coincident pair and linking no others, the map, and that a refusal changes no
-file. One test follows every reference through the whole command, on generated decks. No solver has
-read the output, and the card layouts haven't been compared with a solver's manual.
+**Proved, of values:**
+- A field is laid out as it was written if there's room for it. A respelled number has the same sign
+  and the same digit in every place, an integer stays an integer, and a real has a decimal point.
+  [src/numerals.stet](src/numerals.stet) says what a number's text means.
+- A card is narrow if all its fields fit 8 columns, as written or respelled, and otherwise wide if
+  they fit 16. It only gets commas if they don't. No field is longer than its columns.
+
+**Checked on every run,** with a proof that the run is refused otherwise: each mate has at least
+one pair, no chain of mates moves a point farther than the tolerance, no two points of one deck
+become one, and joined points agree on their displacement directions and permanent constraints. It's
+also proved that a refusal comes before any file is changed.
+
+**Only tested:**
+- Splitting lines into fields, continuations, and putting fields into their columns. Tests draw
+  continued cards in every form, and values that spill past a line's end.
+- Which of a card's fields are references, and reading lists of points, `THRU` and `$FACE`.
+- The arithmetic of coordinate systems, distances and directions, and reading permanent constraints.
+- That no spelling is shorter than the one that's chosen.
+- That the two files are in order and hold nothing extra, and that each is replaced whole, even in a
+  crash.
+
+One test draws decks with all 31 types of card, runs the whole command, and checks every field and
+row that it writes. No solver has read the output, and the card layouts haven't been compared with a
+solver's manual.
