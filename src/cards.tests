@@ -49,6 +49,10 @@ test "masses and rigid elements" {
     == "element 1,point 2,123,point 4,point 5,point 6,1.-5,20."
 }
 
+test "a rigid element's TREF doesn't take the place of a blank ALPHA" {
+  expect show("RBE2,1,2,123,4,,20.") == "element 1,point 2,123,point 4,,20."
+}
+
 test "properties and materials" {
   name = each("PROD", "PBAR", "PBARL", "PBEAM", "PBEAML")
   expect show("{name},1,2,3,4") == "property 1,material 2,3,4"
