@@ -17,7 +17,7 @@ pub const layouts: List<(Text, Text)> = [
   ("CPENTA", "element property" + " point".repeat(6) + " point?".repeat(9)),
   ("CHEXA", "element property" + " point".repeat(8) + " point?".repeat(12)),
   ("CONM2", "element point frame? r r r r _ r r r r r r"),
-  ("RBE2", "element point i list alpha"),
+  ("RBE2", "element point i list reals"),
   ("PROD", "property material r r r r"),
   ("PBAR", "property material r r r r r _" + " r".repeat(11)),
   ("PBARL", "property material w w _ _ _ _ r r r"),
@@ -92,9 +92,12 @@ fn Card.draw_cells(edit self, edit rng: Rng, word: Str, numbers: Numbers) {
   match word {
     "_" => @add_value("")
     "r" => @add_value(pick<Text>(edit rng, [real, "{integer}.5", integer, ""]))
-    "i" => @add_value(integer)
+    "i" => @add_value(pick<Text>(edit rng, [integer, integer, integer, ""]))
     "w" => @add_value(pick<Text>(edit rng, ["YES", "TUBE", ""]))
-    "alpha" => if rng.chance(0.5) { @add_value(real) }
+    "reals" => for _ in 0..rng.below(4) {
+      choices: List<Text> = [typist.real(edit rng), ""]
+      @add_value(pick(edit rng, choices))
+    }
     "angle" => if rng.chance(0.3) {
       @add_value(real)
     } else {
