@@ -56,6 +56,7 @@ Writing:
 - Cards stay in their order, and values keep their spelling if it fits. If not, they first lose
   their exponent letter and padding zeros, so `2.5000000E+02` is a narrow `250.`.
 - `THRU` becomes a list of the deck's own points, and a blank property becomes its number.
+- Blanks in a list of points are left out. Those between an RBE2's last point and its reals stay.
 - Comments are kept, but numbers in them aren't changed. Faces are renumbered, and renamed
   `DECK:FACE`, so that a joined deck can be mated again.
 - Each file is replaced whole, the map first. A crash or a failing disk between the two can leave a

@@ -73,8 +73,7 @@ pub fn parse(raw: RawCard, points: [IdNumber]) -> Card {
     }
     :points => fields.append(parse_points(raw, start, raw.fields.size, points))
     :points_then_reals => {
-      end = start
-        + (raw.fields[start..].find_where(text => is_real(text)) else raw.fields.size - start)
+      end = start + list_size(raw.fields[start..])
       fields.append(parse_points(raw, start, end, points))
       if raw.fields[end..].any(text => text != "" and not is_real(text)) {
         fail Problem { line: raw.line, message: "{raw.name}: only reals may follow the points" }
@@ -86,6 +85,13 @@ pub fn parse(raw: RawCard, points: [IdNumber]) -> Card {
 
   while fields.last() == Field.value("") { _ = fields.pop() }
   Card { card_type, id, fields, line: raw.line, comments: raw.comments }
+}
+
+// A list ends at its last point. Blanks between that and a real say which field the real is in.
+fn list_size(fields: [Text]) -> Size {
+  first_real = fields.find_where(text => is_real(text)) else fields.size
+  last_point = fields[..first_real].find_last_where(text => text != "") else return 0
+  last_point + 1
 }
 
 fn field_at(raw: RawCard, at: Size) -> Str {
