@@ -60,3 +60,17 @@ test "a face's name has to be UTF-8, though a remark after it needn't be" {
   expect parse("legs", latin) fails Problem { line: 5, message: "$FACE has to be in UTF-8" }
   expect parse("legs", concat([points, "$FACE tä 1 $ 20", [0xB0], "C"])).faces.keys() == ["tä"]
 }
+
+test "a face has just the points that were declared under its own name" (a: u8, b: u8) {
+  names = [concat(["x", [a], "x"]), concat(["x", [b], "x"])]
+  file = concat([points, "$FACE ", names[0], " 1\n$FACE ", names[1], " 2\n"])
+  deck = parse("legs", file) catch Problem(_) {
+    expect not (a.is_letter() and b.is_letter())
+    return
+  }
+
+  expect deck.faces.size == if a == b { 1 } else { 2 }
+  for name, members in deck.faces {
+    for id in members { expect name.bytes == names[id.number - 1] }
+  }
+}
