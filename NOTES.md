@@ -31,6 +31,7 @@ Reading:
   just one could be an exponent that has spilled out of its field.
 - Text after a line's last field is refused, unless it's a marker that starts with `+` or `*`.
 - A deck with no cards, or that defines an identifier twice, is refused.
+- A `$FACE` line has to be UTF-8, up to any remark on it. Other comments needn't be.
 - Only the first problem is shown.
 - An integer is accepted as a real, except where it would be a reference, as in a CQUAD4's angle.
 - A real whose power of ten is beyond about ±2,147,483,647 is refused, however it's spelled.

@@ -20,7 +20,9 @@ pub fn parse(comment: Comment, points: [IdNumber]) -> Declaration {
   }
 
   (code, _remark) = comment.text[keyword.size..].cut('$')
-  words = code.utf8_lossy().replace(",", " ").words().map(word => copy word)
+  text = code.utf8()
+    else fail Problem { line: comment.line, message: "{keyword} has to be in UTF-8" }
+  words = text.replace(",", " ").words().map(word => copy word)
   if words.is_empty() or words[0].to_int() is not none or words[0].has('=') {
     fail Problem {
       line: comment.line,
