@@ -46,6 +46,10 @@ test "only the bulk data is read" {
   expect read(text).skipped_lines == 4
 }
 
+test "an old version after ENDDATA doesn't take the model's place" {
+  expect cards("GRID,1,,5.\nENDDATA\nBEGIN BULK\nGRID,1,,6.\n") == ["GRID|1||5."]
+}
+
 test "comments stay with their cards, whatever their encoding" {
   listing = read(concat(["$ first\nMAT1,1 $inline\n$ inner\n,2.\nGRID,1\n  $ 20", [0xB0], "C\n"]))
   expect listing.cards[0].comments.map(comment => comment.text.utf8_lossy())
