@@ -1,4 +1,5 @@
 import random { Rng }
+import ./decks
 import ./typist
 
 // Shows each card as its name and fields, between bars.
@@ -48,6 +49,34 @@ test "only the bulk data is read" {
 
 test "an old version after ENDDATA doesn't take the model's place" {
   expect cards("GRID,1,,5.\nENDDATA\nBEGIN BULK\nGRID,1,,6.\n") == ["GRID|1||5."]
+}
+
+type Entry = card | begin_bulk | end_data
+
+test "the model ends at the first ENDDATA, whatever follows it" (entries: List<Entry>) {
+  var text = "", expected = List<Text>(), beginnings = 0
+  for at, entry in entries {
+    text.add(match entry {
+      :card => "GRID,{at}\n"
+      :begin_bulk => "BEGIN BULK\n"
+      :end_data => "ENDDATA\n"
+    })
+
+    if entries[..=at].has(:end_data) { continue }
+
+    if entry is :card {
+      expected.push("GRID|{at}")
+    } else {
+      expected.clear()
+      beginnings += 1
+    }
+  }
+
+  if beginnings <= 1 {
+    expect cards(text) == expected
+  } else {
+    expect decks.parse("twice", text) fails Problem { .. }
+  }
 }
 
 test "comments stay with their cards, whatever their encoding" {
