@@ -28,7 +28,7 @@ const byte_order_mark: [u8; 3] = [0xEF, 0xBB, 0xBF]
 pub fn read(file: [u8]) -> Listing {
   contents = file.strip_prefix(byte_order_mark) else file
   var listing = Listing {}, comments = List<Comment>(), number = 0
-  var is_before_bulk = contents.split('\n').any(line => is_begin_bulk(line)), has_ended = false
+  var is_before_bulk = has_begin_bulk(contents), has_ended = false
   var marker = Marker { line: 0, name: "" }
   for bytes in contents.split('\n') {
     number += 1
@@ -60,6 +60,16 @@ pub fn read(file: [u8]) -> Listing {
 
   listing.closing_comments = comments
   listing
+}
+
+// One that comes after ENDDATA isn't part of the deck.
+fn has_begin_bulk(contents: [u8]) -> Bool {
+  for line in contents.split('\n') {
+    if is_begin_bulk(line) { return true }
+    if is_end_data(line) { break }
+  }
+
+  false
 }
 
 fn is_begin_bulk(line: [u8]) -> Bool {
