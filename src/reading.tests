@@ -87,6 +87,10 @@ test "comments stay with their cards, whatever their encoding" {
   expect listing.closing_comments == [Comment { line: 6, text: concat(["$ 20", [0xB0], "C"]) }]
 }
 
+test "a comment can't hide cards behind a bare carriage return" {
+  expect read("GRID,1\n$ loads\rFORCE,1,1,,5.,1.\rCONM2,1,1,,9.\r") fails Problem { line: 2, .. }
+}
+
 test "a line that can't be read for certain is refused" {
   line = each(
     "+A      1.",
