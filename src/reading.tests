@@ -91,6 +91,35 @@ test "a comment can't hide cards behind a bare carriage return" {
   expect read("GRID,1\n$ loads\rFORCE,1,1,,5.,1.\rCONM2,1,1,,9.\r") fails Problem { line: 2, .. }
 }
 
+table Ending | text: Str {
+  lf         | "\n"
+  cr_lf      | "\r\n"
+  cr_cr_lf   | "\r\r\n"
+  cr         | "\r"
+}
+
+data Typed { has_card: Bool, has_remark: Bool, ending: Ending }
+
+test "however its lines end, a deck is refused or has all its cards read" (lines: List<Typed>) {
+  var text = "", expected = List<Text>()
+  for at, line in lines {
+    if line.has_card {
+      text.add("GRID,{at}")
+      expected.push("GRID|{at}")
+    }
+
+    if line.has_remark { text.add("$ note") }
+    text.add(line.ending.text)
+  }
+
+  found = cards(text) catch Problem(_) {
+    expect lines.any(line => line.ending is :cr)
+    return
+  }
+
+  expect found == expected
+}
+
 test "a line that can't be read for certain is refused" {
   line = each(
     "+A      1.",
