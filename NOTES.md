@@ -27,6 +27,7 @@ Reading:
 - Lines before `BEGIN BULK` and after `ENDDATA`, other than comments, are left out with a warning.
   The joined deck has both lines, and no case control.
 - `INCLUDE` and `PARAM` are refused, like any unknown card.
+- Lines end with LF or CR LF. A CR inside a card or a comment is refused, since it could hide a card.
 - A continuation follows its card. A named marker has to be on both lines, since `+12` at the end of
   just one could be an exponent that has spilled out of its field.
 - Text after a line's last field is refused, unless it's a marker that starts with `+` or `*`.

@@ -33,6 +33,11 @@ pub fn read(file: [u8]) -> Listing {
   for bytes in contents.split('\n') {
     number += 1
     (code, remark) = bytes.trim_end().cut('$')
+    if remark?.has('\r') == true {
+      message = "lines have to end with LF or CR LF, but this comment has a CR by itself"
+      fail Problem { line: number, message }
+    }
+
     if code.trim().is_empty() {
       if remark is not none { comments.push(Comment { line: number, text: bytes.trim() }) }
     } else if is_before_bulk and is_begin_bulk(code) {
