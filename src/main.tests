@@ -91,6 +91,18 @@ test "if one output can't be started, the other isn't changed" with scenarios {
   })
 }
 
+fn leave_room(bytes: Int) {
+  scenarios.main_host().edit_disk(disk => { disk.free_bytes = bytes })
+}
+
+test "a disk with room for just the map changes neither file" with scenarios {
+  with_tool(() => {
+    write_file("b.bdf", "$ a note\n".repeat(100) + mass)
+    leave_room(500)
+    expect_failure("a.bdf b.bdf -o out -m map", 3, "out: the disk is full")
+  })
+}
+
 // Both decks have points at x = 0, 1 and 2, and only the first two are on their faces.
 fn write_rails(second_x: Str) {
   write_file("left.bdf", "$FACE end 1 2\nGRID,1\nGRID,2,,1.\nGRID,3,,2.\n")

@@ -13,3 +13,11 @@ diff "$here/lander.csv" lander.csv
 "$PROGRAM" lander.bdf --out /dev/stdout --map again.csv | grep -v '^\$' > again.bdf
 grep -v '^\$' lander.bdf | diff - again.bdf
 test "$(grep -c ',kept,' again.csv)" = "$(grep -c -e ',kept,' -e ',renumbered,' lander.csv)"
+
+# A deck that can't be printed gets no map.
+if [ -w /dev/full ]; then
+  code=0
+  "$PROGRAM" lander.bdf --out /dev/stdout --map unprinted.csv > /dev/full || code=$?
+  test "$code" = 3
+  test ! -e unprinted.csv
+fi
