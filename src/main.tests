@@ -103,6 +103,23 @@ test "a disk with room for just the map changes neither file" with scenarios {
   })
 }
 
+test "however little room there is, both files are replaced or neither is" with scenarios {
+  room = 50 * each(0..=10)
+  with_tool(() => {
+    expect run_command("a.bdf b.bdf -o whole_out -m whole_map").exit_code == 0
+    leave_room(room)
+    exit_code = run_command("a.bdf b.bdf -o out -m map").exit_code
+
+    if exit_code == 0 {
+      expect read_file("out") == read_file("whole_out")
+      expect read_file("map") == read_file("whole_map")
+    } else {
+      expect exit_code == 3 and room < 500
+      expect read_file("out") == "old deck" and read_file("map") == "old map"
+    }
+  })
+}
+
 // Both decks have points at x = 0, 1 and 2, and only the first two are on their faces.
 fn write_rails(second_x: Str) {
   write_file("left.bdf", "$FACE end 1 2\nGRID,1\nGRID,2,,1.\nGRID,3,,2.\n")
