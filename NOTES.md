@@ -61,6 +61,8 @@ Writing:
 - Blanks in a list of points are left out. Those between an RBE2's last point and its reals stay.
 - Comments are kept, but numbers in them aren't changed. Faces are renumbered, and renamed
   `DECK:FACE`, so that a joined deck can be mated again.
-- Each file is replaced whole, the map first. A crash or a failing disk between the two can leave a
-  new map beside the old deck, so only trust the pair after an exit with 0.
+- Both files are written out before either is replaced, so running out of room changes neither. The
+  map is replaced first. A crash or a failing disk just then can leave a new map beside the old deck,
+  so only trust the pair after an exit with 0.
+- A deck that goes to a pipe or to `/dev/stdout` is written before the map.
 - An output can't be one of the inputs.

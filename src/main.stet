@@ -1,5 +1,6 @@
 // deckjoin DECK... --out FILE --map FILE [--mate DECK:FACE=DECK:FACE]... [--tolerance DISTANCE]
 import cli
+import file_changes
 import io
 import system
 import ./assemblies { Assembly }
@@ -100,16 +101,28 @@ fn parse_mates(models: [Deck], texts: [Text]) -> List<Mate> {
   })
 }
 
-// The map is saved while the deck's save is still open, so that if either can't be started, both
-// files stay as they were.
+// The deck is on the disk before the map is replaced, and only takes its name afterward. So if
+// either can't be written, both files stay as they were.
 fn save(assembly: Assembly, out: Path, map: Path) {
   deck_bytes = output.joined_deck(assembly)
   map_text = output.renumbering_map(assembly)
-  io.save_or_print(out, add_to_deck => {
-    add_to_deck(deck_bytes)
-    io.save_or_print(map, add_to_map => add_to_map(map_text))
-  })
+  var has_begun = false
+  file_changes.save_by_writer(out, deck => {
+    has_begun = true
+    deck.add(deck_bytes)
+    deck.sync()
+    write_output(map, map_text)
+  }) catch e {
+    // A pipe, a device or a link to one can't be held back like that, so it's written first.
+    may_be_stream = not has_begun and e.reason is :invalid | :not_file | :denied
+    if not may_be_stream { fail e }
+
+    write_output(out, deck_bytes)
+    write_output(map, map_text)
+  }
 }
+
+fn write_output(path: Path, contents: [u8]) { io.save_or_print(path, add => add(contents)) }
 
 fn run(options: Options) {
   // What's saved is the decks that were read, joined by the mates and the tolerance that were
