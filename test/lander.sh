@@ -21,3 +21,9 @@ if [ -w /dev/full ]; then
   test "$code" = 3
   test ! -e unprinted.csv
 fi
+
+# A link to a file that isn't there yet doesn't let the deck quietly take the map's place.
+ln -s both.csv link.bdf
+code=0
+"$PROGRAM" lander.bdf --out link.bdf --map both.csv || code=$?
+test "$code" = 3
