@@ -65,4 +65,5 @@ Writing:
   map is replaced first. A crash or a failing disk just then can leave a new map beside the old deck,
   so only trust the pair after an exit with 0.
 - A deck that goes to a pipe or to `/dev/stdout` is written before the map.
-- An output can't be one of the inputs.
+- An output can't be one of the inputs, or the other output. If that only shows once the file exists,
+  as with a link to a new file, the file holds the deck and the run exits with 3.

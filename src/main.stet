@@ -124,6 +124,15 @@ fn save(assembly: Assembly, out: Path, map: Path) {
 
 fn write_output(path: Path, contents: [u8]) { io.save_or_print(path, add => add(contents)) }
 
+// Until a file exists, two names for it can look different, as when one is a link to the other.
+// A pipe can take both outputs.
+fn check_both_saved(out: Path, map: Path) {
+  if io.is_same_file(out, map) and io.stat(out)?.kind is some(:file) {
+    message = "--out and --map turned out to be the same file, so the map was lost"
+    fail Failure { cause: :unwritable, message }
+  }
+}
+
 fn run(options: Options) {
   // What's saved is the decks that were read, joined by the mates and the tolerance that were
   // given.
@@ -161,7 +170,10 @@ fn run(options: Options) {
     fail Failure { cause: :refused, message: "every {e.kind.noun} number is in use" }
   }
 
-  save(assembly, out, map) catch e {
+  {
+    save(assembly, out, map)
+    check_both_saved(out, map)
+  } catch io.Error(e) {
     fail Failure { cause: :unwritable, message: "{e.unquoted()}" }
   }
 
