@@ -54,9 +54,40 @@ pub fn identify(raw: RawCard) -> (CardType, Id) {
 
 pub spec fn defines(raw: RawCard, id: Id) -> Bool { identify(raw) returns (_, own) and own == id }
 
+spec fn has_fixed_place(card_type: CardType, at: Int) -> Bool {
+  at < card_type.slots.size or card_type.tail is :nothing | :values | :plies
+}
+
+// A blank that's a reference has the card's own number.
+spec fn Field.stands_for(self, written: Str, own: Id) -> Bool {
+  match self {
+    :value(kept) => kept == written
+    :reference(id) => if written == "" {
+      id.number == own.number
+    } else {
+      parsed_int(written) == id.number
+    }
+  }
+}
+
 // `points` has the numbers of all the deck's points, in order.
 pub fn parse(raw: RawCard, points: [IdNumber]) -> Card {
   claim if succeeds { defines(raw, result.id) }
+
+  // Up to any list of points, no field moves, changes or is lost.
+  claim if succeeds {
+    every at, field in result.fields {
+      if has_fixed_place(result.card_type, at) {
+        field.stands_for(field_at(raw, at + 1), result.id)
+      }
+    }
+  }
+
+  claim if succeeds {
+    every at in result.fields.size..raw.fields.size - 1 {
+      if has_fixed_place(result.card_type, at) { raw.fields[at + 1] == "" }
+    }
+  }
 
   (card_type, id) = identify(raw)
   var fields = List<Field>()

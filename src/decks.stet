@@ -44,6 +44,13 @@ pub fn Deck.card(self, id: Id) -> read Card {
 }
 
 pub fn parse(name: Str, file: [u8]) -> Deck {
+  // The deck has a card for each one in the file, in order.
+  claim if succeeds {
+    reading.read(file) returns found
+      and result.cards.size == found.cards.size
+      and every at, card in result.cards { cards.defines(found.cards[at], card.id) }
+  }
+
   listing = reading.read(file)
   if listing.cards.is_empty() { fail Problem { line: 1, message: "there are no cards" } }
 

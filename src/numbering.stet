@@ -80,7 +80,18 @@ pub spec fn changes_only_collisions(numbers: Map<Item, Id>) -> Bool {
 fn next_unused(used: Set<Id>, kind: Kind, after: IdNumber) -> Id {
   claim if succeeds { result.kind == kind and not used.has(result) }
 
+  // It only gives up if every number of that kind is in use.
+  claim if fails {
+    every number: IdNumber { used.has(Id { kind, number }) }
+  }
+
   for step in 0..ids.max_number {
+    invariant every number: IdNumber {
+      if after < number <= after + step or number + ids.max_number <= after + step {
+        used.has(Id { kind, number })
+      }
+    }
+
     id = Id { kind, number: (after + step) % ids.max_number + 1 }
     if not used.has(id) { return id }
   }

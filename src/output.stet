@@ -14,6 +14,7 @@ pub fn joined_deck(assembly: Assembly) -> List<u8> {
 
   var file = copy "BEGIN BULK\n".bytes
   for index, deck in assembly.decks {
+    invariant file.ends_with("\n")
     invariant every done in 0..index {
       has_cards(file, assembly, done, assembly.decks[done].cards.size)
     }
@@ -21,6 +22,7 @@ pub fn joined_deck(assembly: Assembly) -> List<u8> {
     spec earlier = file
     file.extend("$\n$ ---- {deck.name} ----\n")
     for at, card in deck.cards {
+      invariant file.ends_with("\n")
       invariant earlier.is_prefix_of(file) and has_cards(file, assembly, index, at)
 
       add_comments(edit file, card.comments)
@@ -41,13 +43,13 @@ pub fn joined_deck(assembly: Assembly) -> List<u8> {
   file
 }
 
-// The file has the first `count` cards of the deck at `index`.
+// The file has the first `count` cards of the deck at `index`, each at the start of a line.
 spec fn has_cards(file: [u8], assembly: Assembly, index: Size, count: Int) -> Bool {
   require index < assembly.decks.size and count <= assembly.decks[index].cards.size
 
   every at in 0..count {
     if assembly.renumber(index, assembly.decks[index].cards[at]) is some(new) {
-      file.contains(card_lines(new))
+      file.contains("\n" + card_lines(new))
     }
   }
 }
@@ -71,6 +73,7 @@ fn field_texts(card: Card) -> List<Text> {
 
 fn add_comments(edit file: List<u8>, comments: [Comment]) {
   claim (old file).is_prefix_of(file)
+  claim if (old file).ends_with("\n") { file.ends_with("\n") }
 
   for comment in comments {
     if faces.is_declaration(comment) { continue }

@@ -69,3 +69,10 @@ test "faces are renumbered too, and long ones take several lines" {
   expect faces_read_back.keys() == ["panel:rim"]
   expect faces_read_back["panel:rim"].size == 60
 }
+
+// The claim on joined_deck would be met by just one of them.
+test "two identical loads are both written, since they add up" {
+  deck = decks.parse("a", "GRID,1\n" + "FORCE,1,1,,5.,1.\n".repeat(2))
+  expect joined_deck(Assembly.new([deck], Map()))
+    .ends_with("FORCE   1       1               5.      1.\n".repeat(2) + "ENDDATA\n")
+}

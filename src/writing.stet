@@ -67,6 +67,8 @@ fn lay_out(fields: [Text]) -> Layout {
 
 // Returns a card's lines, each with its line break.
 pub fn card(name: Str, fields: [Text]) -> Text {
+  claim if fields.size > 0 { result.ends_with("\n") }
+
   layout = lay_out(fields)
   width = layout.width else :wide
   (first_head, next_head) = if width is :narrow { (copy name, "+") } else { ("{name}*", "*") }
