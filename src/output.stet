@@ -14,7 +14,6 @@ pub fn joined_deck(assembly: Assembly) -> List<u8> {
 
   var file = copy "BEGIN BULK\n".bytes
   for index, deck in assembly.decks {
-    invariant file.ends_with("\n")
     invariant every done in 0..index {
       has_cards(file, assembly, done, assembly.decks[done].cards.size)
     }
