@@ -12,6 +12,19 @@
   collide, like any other identifiers, so the later deck's set gets a new number.
 - **What of a value that's too long even for a wide field?** It keeps its digits, on a wide card
   whose fields are separated by commas. Some solvers round such a value, or reject it.
+- **What if a narrow line follows the first half of a wide row?** It starts a new row, so in
+  `MAT1*,1,7.+10,,.3` and then `,2800.`, the 2800. is ST and not the density. It could be refused.
+- **What if a value runs into the next field?** It's read by its columns, even after a tab, so a
+  narrow `412.3456789` is 412.3456 and then 789. Refusing integers for reals would catch most of these.
+- **Should a deck with `BEGIN BULK` need an `ENDDATA`?** It doesn't, so a file that was cut short can
+  be accepted, and the joined deck looks complete. It could get a warning, or be refused.
+- **Which comments are faces?** Any that starts with the word `$FACE`, even after `ENDDATA`. So an old
+  version there still adds to a face, and `$FACE SHEET PROPERTIES` is refused. Both could be ignored.
+- **Should displacement directions be compared at the joined points?** Only their systems are. Two
+  points very near a cylinder's axis are joined though their radial directions differ, and cylinders
+  that differ only by a turn about their axis are refused though their directions agree.
+- **May a joined point depend on two decks' rigid elements?** Yes, with no warning. Whether it's
+  overconstrained is left to the solver. It could be refused.
 
 ## Rules that must always hold
 1. Every reference leads to the same thing after renumbering.
@@ -25,7 +38,7 @@
 ## Other rules
 Reading:
 - Lines before `BEGIN BULK` and after `ENDDATA`, other than comments, are left out with a warning.
-  The joined deck has both lines, and no case control.
+  The joined deck has both lines, without any remarks that were on them, and no case control.
 - `INCLUDE` and `PARAM` are refused, like any unknown card.
 - Lines end with LF or CR LF. A CR inside a card or a comment is refused, since it could hide a card.
 - A continuation follows its card. A named marker has to be on both lines, since `+12` at the end of
@@ -52,7 +65,7 @@ Joining:
 - Mates chain, so three decks can meet in one point. The earliest deck's coordinates are kept.
 - Points whose displacement systems (CD) or permanent constraints (PS) differ are refused. Systems
   are compared by their axes, to 0.00001, and not by their numbers.
-- Whether a joined point is overconstrained, as by two decks' rigid elements, is left to the solver.
+- Distances are binary floats, so a gap of exactly the tolerance may fall on either side of it.
 
 Writing:
 - Cards stay in their order, and values keep their spelling if it fits. If not, they first lose

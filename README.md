@@ -40,7 +40,8 @@ To add a type, give it a row in [src/card_types.stet](src/card_types.stet), and 
 | load | FORCE, MOMENT, GRAV |
 
 [NOTES.md](NOTES.md) has the finer rules. The model is held in memory: three million cards took
-about 11 seconds and 2.6 GB.
+about 11 seconds and 2.6 GB. Matching slows down if the tolerance spans many of a face's points. Two
+faces of 90,000 points took 27 seconds to refuse, with a tolerance of 150 times their spacing.
 
 ## How far it's checked
 The proofs say what's true of a run that succeeds. That sound decks are accepted is only tested.
@@ -52,7 +53,11 @@ The proofs say what's true of a run that succeeds. That sound decks are accepted
   that number and whether it was kept, renumbered or joined.
 - Two things get one number only if they were joined. Anything that wasn't joined keeps its number,
   unless something else had the same one and has kept it.
-- Every card that was read is written, except a point that was joined to another.
+- The search for a new number only gives up if every number of that kind is taken.
+- Once a file is split into cards and fields, the deck has each of those cards, and each field keeps
+  its place. From a list of points on, as in an RBE2 or an SPC1, places are only tested.
+- The text that's made for each card is in the joined deck, at the start of a line, unless it's a
+  point that was joined to another. That it's there as many times as the card was is only tested.
 
 **Proved, of joining,** given where each face's points were placed and how distance is measured:
 - Each `--mate` pairs points of the two faces that it names. It pairs all that are within the
@@ -70,8 +75,9 @@ The proofs say what's true of a run that succeeds. That sound decks are accepted
 
 **Checked on every run,** with a proof that the run is refused otherwise: each mate has at least
 one pair, no chain of mates moves a point farther than the tolerance, no two points of one deck
-become one, and joined points agree on their displacement directions and permanent constraints. It's
-also proved that a refusal comes before any file is changed.
+become one, and joined points have matching displacement systems and permanent constraints. Near the
+axis of a curved system their directions can still differ (NOTES.md). It's also proved that a
+refusal comes before any file is changed.
 
 **Only tested:**
 - Splitting lines into fields, continuations, and putting fields into their columns. Tests draw
@@ -79,8 +85,9 @@ also proved that a refusal comes before any file is changed.
 - Which of a card's fields are references, and reading lists of points, `THRU` and `$FACE`.
 - The arithmetic of coordinate systems, distances and directions, and reading permanent constraints.
 - That no spelling is shorter than the one that's chosen.
-- That the two files are in order and hold nothing extra, and that each is replaced whole, even in a
-  crash.
+- That each deck is read from its own file, and each output goes to its own.
+- That the two files are in order and hold nothing extra, that each is replaced whole, even in a
+  crash, and that a full disk changes neither.
 
 One test draws decks with all 31 types of card, runs the whole command, and checks every field and
 row that it writes. No solver has read the output, and the card layouts haven't been compared with a
