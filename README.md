@@ -54,8 +54,9 @@ The proofs say what's true of a run that succeeds. That sound decks are accepted
 - Two things get one number only if they were joined. Anything that wasn't joined keeps its number,
   unless something else had the same one and has kept it.
 - The search for a new number only gives up if every number of that kind is taken.
-- Once a file is split into cards and fields, the deck has each of those cards, and each field keeps
-  its place. From a list of points on, as in an RBE2 or an SPC1, places are only tested.
+- Once a file is split into cards and fields, the deck has a card with each one's number. Finding a
+  card's references moves no field, up to any list of points. The rest of an RBE2 or an SPC1 is only
+  tested.
 - The text that's made for each card is in the joined deck, at the start of a line, unless it's a
   point that was joined to another. That it's there as many times as the card was is only tested.
 
