@@ -38,7 +38,11 @@ fn face(comments: Str) -> List<Int>? {
 
 test "several lines may add to a face" {
   expect face("$FACE top 9 $ the corner\n$FACE,top,2,THRU,7\n$FACE top 9") == [9, 2, 5]
-  expect parse("legs", "{points}ENDDATA\n$FACE top 1").faces.has("top")
+}
+
+test "a face may follow the last card, but not ENDDATA" {
+  deck = parse("legs", "{points}$FACE top 1\nENDDATA\n$FACE top 2")
+  expect deck.faces["top"].keys() == [Id { kind: :point, number: 1 }]
 }
 
 test "other comments declare no face" {

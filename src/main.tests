@@ -257,3 +257,36 @@ test "a warning counts the points with no partner that it doesn't list" with sce
       .ends_with("a:f has no partner there for points 2, 3, 4, 5, 6, 7, 8, 9, 10, 11 and 2 more\n")
   })
 }
+
+const mated = "a.bdf b.bdf --mate a:f=b:f -o out -m map"
+
+test "an old face after ENDDATA joins no points" with scenarios {
+  with_tool(() => {
+    points = "GRID,1,,0.,0.,0.\nGRID,2,,1.,0.,0.\n"
+    write_file("a.bdf", "$FACE f 1\n{points}ENDDATA\n$FACE f 2\n$FACE SHEET PROPERTIES\n")
+    write_file("b.bdf", "$FACE f 1 2\nBEGIN BULK\n{points}ENDDATA\n")
+    expect run_command(mated) == CommandResult {
+      stderr: """
+        deckjoin: warning: a.bdf: left out 2 lines before BEGIN BULK or after ENDDATA
+        deckjoin: a:f=b:f: joined 1 pair of points, at most 0 apart
+        deckjoin: warning: b:f has no partner there for point 2
+
+        """,
+    }
+
+    expect read_file("out") == """
+      BEGIN BULK
+      $
+      $ ---- a ----
+      GRID    1               0.      0.      0.
+      GRID    2               1.      0.      0.
+      $FACE a:f 1
+      $
+      $ ---- b ----
+      GRID    3               1.      0.      0.
+      $FACE b:f 1 3
+      ENDDATA
+
+      """
+  })
+}
