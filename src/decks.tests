@@ -78,3 +78,32 @@ test "a face has just the points that were declared under its own name" (a: u8, 
     for id in members { expect name.bytes == names[id.number - 1] }
   }
 }
+
+table Leftover | text: List<u8>           | is_copied: Bool = false {
+  same_face    | concat(["$FACE top 2"])
+  new_face     | concat([" \t$FACE,side,1,THRU,9 $ old"])
+  lost_point   | concat(["$FACE top 3"])
+  nameless     | concat(["$FACE\r"])
+  prose        | concat(["$FACE SHEET PROPERTIES"])
+  latin        | concat(["$FACE t", [0xE4], " 1"])
+  bare_cr      | concat(["$FACE top 5\r$FACE top 9"])
+  card         | concat(["GRID,3 $FACE top 3"])
+  begin_bulk   | concat(["BEGIN BULK"])
+  end_data     | concat(["ENDDATA"])
+  comment      | concat(["$ FACE top 2"]) | true
+  longer_word  | concat(["$FACES"])       | true
+}
+
+test "nothing after ENDDATA changes a deck's cards or faces" (leftovers: List<Leftover>) {
+  var file = concat(["$FACE top 1\n{each("", "BEGIN BULK\n")}{points}ENDDATA\n"])
+  plain = parse("legs", file)
+  for leftover in leftovers { file.extend(concat([leftover.text, "\n"])) }
+
+  deck = parse("legs", file)
+  expect plain.faces.has("top")
+  expect deck.cards == plain.cards and deck.faces == plain.faces
+
+  copied = leftovers.filter(leftover => leftover.is_copied).map(leftover => copy leftover.text)
+  expect deck.closing_comments.map(comment => copy comment.text) == copied
+  expect deck.skipped_lines == leftovers.size - copied.size
+}
