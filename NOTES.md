@@ -18,8 +18,6 @@
   narrow `412.3456789` is 412.3456 and then 789. Refusing integers for reals would catch most of these.
 - **Should a deck with `BEGIN BULK` need an `ENDDATA`?** It doesn't, so a file that was cut short can
   be accepted, and the joined deck looks complete. It could get a warning, or be refused.
-- **Which comments are faces?** Any that starts with the word `$FACE`, even after `ENDDATA`. So an old
-  version there still adds to a face, and `$FACE SHEET PROPERTIES` is refused. Both could be ignored.
 - **Should displacement directions be compared at the joined points?** Only their systems are. Two
   points very near a cylinder's axis are joined though their radial directions differ, and cylinders
   that differ only by a turn about their axis are refused though their directions agree.
@@ -34,11 +32,14 @@
 5. No value loses a digit. One that won't fit a narrow field gets a wide card.
 6. The map says what became of every identifier.
 7. What can't be joined faithfully is refused, and then no file is changed.
+8. Nothing after `ENDDATA` changes which points are joined.
 
 ## Other rules
 Reading:
 - Lines before `BEGIN BULK` and after `ENDDATA`, other than comments, are left out with a warning.
   The joined deck has both lines, without any remarks that were on them, and no case control.
+- A `$FACE` line before `BEGIN BULK` declares its face. One after `ENDDATA` is left out unread,
+  whatever it holds, and counts in that warning.
 - `INCLUDE` and `PARAM` are refused, like any unknown card.
 - Lines end with LF or CR LF. A CR inside a card or a comment is refused, since it could hide a card.
 - A continuation follows its card. A named marker has to be on both lines, since `+12` at the end of

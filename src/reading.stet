@@ -1,5 +1,6 @@
 // Splits a file into cards and fields, with no knowledge of what any card means.
 import ./columns { Width }
+import ./faces
 
 // Something that's wrong with a deck.
 pub data Problem { line: Int, message: Text }
@@ -13,7 +14,7 @@ pub data RawCard { name: Text, line: Int, fields: List<Text>, comments: List<Com
 pub data Listing {
   cards: List<RawCard> = [],
   closing_comments: List<Comment> = [],
-  // How many lines before BEGIN BULK or after ENDDATA held more than a comment.
+  // How many lines before BEGIN BULK or after ENDDATA were left out.
   skipped_lines: Int = 0,
 }
 
@@ -32,6 +33,13 @@ pub fn read(file: [u8]) -> Listing {
   var marker = Marker { line: 0, name: "" }
   for bytes in contents.split('\n') {
     number += 1
+
+    // This comes first, so that nothing in a discarded face can get the deck refused.
+    if has_ended and faces.is_declaration(Comment { line: number, text: bytes.trim() }) {
+      listing.skipped_lines += 1
+      continue
+    }
+
     (code, remark) = bytes.trim_end().cut('$')
     if remark?.has('\r') == true {
       message = "lines have to end with LF or CR LF, but this comment has a CR by itself"
