@@ -290,3 +290,14 @@ test "an old face after ENDDATA joins no points" with scenarios {
       """
   })
 }
+
+test "a deck that was cut short is refused" with scenarios {
+  with_tool(() => {
+    write_file("b.bdf", "BEGIN BULK\nGRID,1,,0.,0.,1\n")
+    expect_failure(
+      "b.bdf -o out -m map",
+      1,
+      "b.bdf:1: BEGIN BULK has no ENDDATA after it, so the file may have been cut short",
+    )
+  })
+}
