@@ -171,6 +171,21 @@ test "each value of a continued card comes out whole, and in its place" (seed: u
   expect cards(text) == expected
 }
 
+test "wherever the bulk data is cut off, it's refused for its missing ENDDATA" (seed: u64) {
+  var rng = random.new(seed)
+  start = "SOL 101\n$ ENDDATA comes last\nBEGIN BULK"
+  fields = draw_fields(edit rng)
+  whole = "{start}\n{typist.card(edit rng, "PBEAM", fields)}GRID,1 $ ENDDATA\nenddata"
+
+  expect cards(whole).size == 2
+  for size in start.size..whole.size {
+    expect read(whole[..size]) fails Problem {
+      line: 3,
+      message: "BEGIN BULK has no ENDDATA after it, so the file may have been cut short",
+    }
+  }
+}
+
 test "a value that spills past a line's last field is refused, and never cut short" (seed: u64) {
   var rng = random.new(seed)
   fields = draw_fields(edit rng)
