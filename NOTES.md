@@ -16,8 +16,6 @@
   `MAT1*,1,7.+10,,.3` and then `,2800.`, the 2800. is ST and not the density. It could be refused.
 - **What if a value runs into the next field?** It's read by its columns, even after a tab, so a
   narrow `412.3456789` is 412.3456 and then 789. Refusing integers for reals would catch most of these.
-- **Should a deck with `BEGIN BULK` need an `ENDDATA`?** It doesn't, so a file that was cut short can
-  be accepted, and the joined deck looks complete. It could get a warning, or be refused.
 - **Should displacement directions be compared at the joined points?** Only their systems are. Two
   points very near a cylinder's axis are joined though their radial directions differ, and cylinders
   that differ only by a turn about their axis are refused though their directions agree.
@@ -40,6 +38,9 @@ Reading:
   The joined deck has both lines, without any remarks that were on them, and no case control.
 - A `$FACE` line before `BEGIN BULK` declares its face. One after `ENDDATA` is left out unread,
   whatever it holds, and counts in that warning.
+- A deck whose `BEGIN BULK` has no `ENDDATA` after it is refused as cut short, ahead of any other
+  problem in it. One with neither line, or only `ENDDATA`, is accepted. A `BEGIN BULK` after
+  `ENDDATA` is just a line that's left out.
 - `INCLUDE` and `PARAM` are refused, like any unknown card.
 - Lines end with LF or CR LF. A CR inside a card or a comment is refused, since it could hide a card.
 - A continuation follows its card. A named marker has to be on both lines, since `+12` at the end of

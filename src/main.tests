@@ -49,7 +49,7 @@ test "it writes one deck and a map" with scenarios {
 
 test "it warns of case control that's left out" with scenarios {
   with_tool(() => {
-    write_file("b.bdf", "SPC = 1\nBEGIN BULK\n{mass}")
+    write_file("b.bdf", "SPC = 1\nBEGIN BULK\n{mass}ENDDATA\n")
     expect run_command("a.bdf b.bdf -o out -m map") == CommandResult {
       stderr: "deckjoin: warning: b.bdf: left out 1 line before BEGIN BULK or after ENDDATA\n",
     }

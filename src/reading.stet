@@ -24,12 +24,21 @@ type Line { head: Text, fields: List<Text>, marker: Text }
 // What a card's line ended with. The name is empty if it had no marker, or just a + or a *.
 type Marker { line: Int, name: Text }
 
+// The lines that enclose the bulk data.
+type Outline { begin_bulk_line: Int?, has_end_data: Bool }
+
 const byte_order_mark: [u8; 3] = [0xEF, 0xBB, 0xBF]
 
 pub fn read(file: [u8]) -> Listing {
   contents = file.strip_prefix(byte_order_mark) else file
+  outline = find_outline(contents)
+  if outline.begin_bulk_line is some(line) and not outline.has_end_data {
+    message = "BEGIN BULK has no ENDDATA after it, so the file may have been cut short"
+    fail Problem { line, message }
+  }
+
   var listing = Listing {}, comments = List<Comment>(), number = 0
-  var is_before_bulk = has_begin_bulk(contents), has_ended = false
+  var is_before_bulk = outline.begin_bulk_line is not none, has_ended = false
   var marker = Marker { line: 0, name: "" }
   for bytes in contents.split('\n') {
     number += 1
@@ -75,14 +84,16 @@ pub fn read(file: [u8]) -> Listing {
   listing
 }
 
-// One that comes after ENDDATA isn't part of the deck.
-fn has_begin_bulk(contents: [u8]) -> Bool {
+// A BEGIN BULK that comes after ENDDATA isn't part of the deck.
+fn find_outline(contents: [u8]) -> Outline {
+  var begin_bulk_line: Int? = none, number = 0
   for line in contents.split('\n') {
-    if is_begin_bulk(line) { return true }
-    if is_end_data(line) { break }
+    number += 1
+    if begin_bulk_line is none and is_begin_bulk(line) { begin_bulk_line = number }
+    if is_end_data(line) { return Outline { begin_bulk_line, has_end_data: true } }
   }
 
-  false
+  Outline { begin_bulk_line, has_end_data: false }
 }
 
 fn is_begin_bulk(line: [u8]) -> Bool {

@@ -72,7 +72,9 @@ test "the model ends at the first ENDDATA, whatever follows it" (entries: List<E
     }
   }
 
-  if beginnings <= 1 {
+  if beginnings > 0 and not entries.has(:end_data) {
+    expect read(text) fails Problem { .. }
+  } else if beginnings <= 1 {
     expect cards(text) == expected
   } else {
     expect decks.parse("twice", text) fails Problem { .. }
