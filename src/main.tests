@@ -301,3 +301,31 @@ test "a deck that was cut short is refused" with scenarios {
     )
   })
 }
+
+test "a narrow line can't follow half a wide row" with scenarios {
+  with_tool(() => {
+    write_file("b.bdf", "MAT1*,1,7.+10,,.3\n,2800.\n")
+    expect_failure(
+      "b.bdf -o out -m map",
+      1,
+      "b.bdf:2: this line is narrow, but the second half of a wide row has to start with *",
+    )
+  })
+}
+
+test "a narrow line may follow a whole wide row, and a card may end after half" with scenarios {
+  with_tool(() => {
+    write_file("a.bdf", "MAT1*,1,7.+10,,.3\n*,2800.\n,5.+8\nMAT1*,2,7.+10,,.3\n")
+    expect run_command("a.bdf -o out -m map") == CommandResult {}
+    expect read_file("out") == """
+      BEGIN BULK
+      $
+      $ ---- a ----
+      MAT1    1       7.+10           .3      2800.
+      +       5.+8
+      MAT1    2       7.+10           .3
+      ENDDATA
+
+      """
+  })
+}
