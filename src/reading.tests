@@ -39,6 +39,15 @@ test "a continuation starts a new row, however short the line above it is" {
   expect cards(text) == ["MAT1|1|2.|||||||3."]
 }
 
+const half_row = "this line is narrow, but the second half of a wide row has to start with *"
+
+test "not even a blank or distant narrow line may follow half a wide row" {
+  above = "MAT1*   1               2."
+  narrow = each("+       3.", "+", ",")
+  expect read("{above}\n{narrow}") fails Problem { line: 2, message: half_row }
+  expect read("{above}\n$ a remark\n\n{narrow}") fails Problem { line: 4, message: half_row }
+}
+
 expect cards("PBAR,1\n+\n+,2.") == ["PBAR|1||||||||||||||||2."]
 
 test "only the bulk data is read" {
@@ -171,6 +180,40 @@ test "each value of a continued card comes out whole, and in its place" (seed: u
   }
 
   expect cards(text) == expected
+}
+
+table Lead | narrow: Str | wide: Str | marker_above: Str {
+  blank    | ""          | "*"       | ""
+  plus     | "+"         | "*"       | "*"
+  named    | "+A"        | "*A"      | "*A"
+}
+
+data Layout { is_wide: Bool, form: typist.Form, lead: Lead }
+
+test "in any mix of widths, a card is refused unless each row is filled in turn" (
+  first: Layout,
+  others: List<Layout>,
+) {
+  var lines = List<typist.Line>(), values = List<Text>(), misfits = List<Int>()
+  for at, layout in [first] + others {
+    if not layout.is_wide and values.size % 8 != 0 { misfits.push(at + 1) }
+
+    // A wide value is long enough for one tab to reach the next field.
+    (count, padding) = if layout.is_wide { (4, "000000") } else { (8, "") }
+    fields = List.filled_by(count, place => "{at}.{place}{padding}")
+    head = if layout.is_wide { layout.lead.wide } else { layout.lead.narrow }
+    if at > 0 { lines[at - 1].marker = layout.lead.marker_above }
+    lines.push(typist.Line { is_wide: layout.is_wide, form: layout.form, head, fields })
+    values.extend(fields)
+  }
+
+  lines[0].head = if first.is_wide { "PBEAM*" } else { "PBEAM" }
+  text = lines.map(line => line.text()).join("\n")
+  if misfits.first() is some(line) {
+    expect read(text) fails Problem { line, message: half_row }
+  } else {
+    expect cards(text) == ["PBEAM|{values.join("|")}"]
+  }
 }
 
 test "wherever the bulk data is cut off, it's refused for its missing ENDDATA" (seed: u64) {

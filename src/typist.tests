@@ -1,7 +1,7 @@
 // Types cards for the tests, in all the ways that a team might. It uses none of the program's code.
 import random { Rng }
 
-type Form = left_aligned | right_aligned | tabs | commas
+pub type Form = left_aligned | right_aligned | tabs | commas
 
 pub data Line { is_wide: Bool, form: Form, head: Text = "", fields: List<Text>, marker: Text = "" }
 
