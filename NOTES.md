@@ -12,8 +12,6 @@
   collide, like any other identifiers, so the later deck's set gets a new number.
 - **What of a value that's too long even for a wide field?** It keeps its digits, on a wide card
   whose fields are separated by commas. Some solvers round such a value, or reject it.
-- **What if a narrow line follows the first half of a wide row?** It starts a new row, so in
-  `MAT1*,1,7.+10,,.3` and then `,2800.`, the 2800. is ST and not the density. It could be refused.
 - **What if a value runs into the next field?** It's read by its columns, even after a tab, so a
   narrow `412.3456789` is 412.3456 and then 789. Refusing integers for reals would catch most of these.
 - **Should displacement directions be compared at the joined points?** Only their systems are. Two
@@ -45,6 +43,8 @@ Reading:
 - Lines end with LF or CR LF. A CR inside a card or a comment is refused, since it could hide a card.
 - A continuation follows its card. A named marker has to be on both lines, since `+12` at the end of
   just one could be an exponent that has spilled out of its field.
+- A narrow continuation after the first half of a wide row is refused, even if its fields are blank.
+  One may follow a whole wide row, and a card may end after half of one.
 - Text after a line's last field is refused, unless it's a marker that starts with `+` or `*`.
 - A deck with no cards, or that defines an identifier twice, is refused.
 - A `$FACE` line has to be UTF-8, up to any remark on it. Other comments needn't be.

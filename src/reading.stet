@@ -150,9 +150,13 @@ fn add_line(
     fail Problem { line: previous.line, message }
   }
 
-  // A narrow line starts a new row of eight, even after the first half of a wide one.
+  // After half a wide row, a narrow line could be meant to finish that row or to start the next.
   edit card = cards[cards.size - 1]
-  card.fields.grow_to(card.fields.size.round_up(line.fields.size), "")
+  if card.fields.size % line.fields.size != 0 {
+    message = "this line is narrow, but the second half of a wide row has to start with *"
+    fail Problem { line: number, message }
+  }
+
   card.fields.extend(line.fields)
   card.comments.append(comments)
 }

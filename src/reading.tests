@@ -33,7 +33,7 @@ test "a continuation starts a new row, however short the line above it is" {
     "MAT1,1,2.\n,3.",
     "MAT1,1,2.\n*       3.",
     "MAT1*   1               2.\n*\n*       3.",
-    "MAT1*   1               2.\n+       3.",
+    "MAT1*   1               2.\n*\n+       3.",
   )
 
   expect cards(text) == ["MAT1|1|2.|||||||3."]

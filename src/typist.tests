@@ -29,12 +29,6 @@ pub fn lines(edit rng: Rng, name: Str, fields: [Text]) -> List<Line> {
   var card = List<Line>()
   for row in fields.chunks(8) {
     is_wide = rng.chance(if row.all(field => field.size <= 8) { 0.3 } else { 0.8 })
-
-    // The second half of a wide row may be left out if it's blank, and a narrow line follows.
-    if not is_wide and card.last() is some(half) and half.is_wide and half.fields.join("") == "" {
-      if rng.chance(0.5) { _ = card.pop() }
-    }
-
     for part in row.chunks(if is_wide { 4 } else { 8 }) {
       card.push(Line { is_wide, form: form_for(edit rng, part, is_wide), fields: part })
     }
