@@ -329,3 +329,42 @@ test "a narrow line may follow a whole wide row, and a card may end after half" 
       """
   })
 }
+
+test "a joined point can't depend on two decks' rigid elements" with scenarios {
+  with_tool(() => {
+    write_file("hub.bdf", "$FACE f 1\nGRID,1,,0.,0.,0.\n")
+    write_file("b.bdf", "$FACE f 1\nGRID,1,,0.,0.,0.\nGRID,2,,1.,0.,0.\nRBE2,1,2,123,1\n")
+    write_file("c.bdf", "$FACE f 5\nGRID,5,,0.,0.,0.\nGRID,6,,-1.,0.,0.\nRBE2,7,6,345,5\n")
+    for options in ["--mate b:f=c:f", "--mate hub:f=b:f --mate hub:f=c:f"] {
+      expect_failure(
+        "hub.bdf b.bdf c.bdf {options} -o out -m map",
+        1,
+        "point 5 of c can't be joined to point 1 of b: component 3 would be dependent in both rigid element 7 of c and rigid element 1 of b",
+      )
+    }
+  })
+}
+
+test "rigid elements may share a joined point if no component depends on both" with scenarios {
+  with_tool(() => {
+    start = "$FACE f 1\nGRID,1,,0.,0.,0.\n"
+    write_file("a.bdf", "{start}GRID,2,,1.,0.,0.\nRBE2,1,2,123,1\n")
+    write_file(
+      "b.bdf",
+      "{start}GRID,2,,-1.,0.,0.\nGRID,3,,0.,1.,0.\nRBE2,1,2,456,1\nRBE2,2,1,123456,3\n",
+    )
+    expect run_command(mated).exit_code == 0
+    expect read_file("map") == """
+      deck,kind,old,new,change,joined_deck,joined_old
+      a,point,1,1,kept,,
+      a,point,2,2,kept,,
+      a,element,1,1,kept,,
+      b,point,1,1,joined,a,1
+      b,point,2,4,renumbered,,
+      b,point,3,3,kept,,
+      b,element,1,3,renumbered,,
+      b,element,2,2,kept,,
+
+      """
+  })
+}
