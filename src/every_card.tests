@@ -36,6 +36,26 @@ fn point_at(drawn: [Team], face: Face, site: Int) -> Owned? {
   point_of(face.team, try team.faces[face.face].first_where(point => team.sites[point] == site))
 }
 
+// Each team has one RBE2, which has one component or none.
+fn is_overconstrained(drawn: [Team], mates: [(Face, Face)]) -> Bool {
+  var dependent = Set<(Owned, Text)>()
+  for team in 0..drawn.size {
+    rigid = drawn[team].cards.first_where(card => card.name == "RBE2") else panic("it has one")
+    :value(component) = rigid.cells[1] else panic("a component isn't a reference")
+    var own = Set<(Owned, Text)>()
+    for cell in rigid.cells[2..] {
+      if cell is :reference(thing) and component != "" {
+        own.add((keeper(drawn, mates, Owned { team, thing }), component))
+      }
+    }
+
+    if dependent.has_any(own) { return true }
+    dependent.add_all(own)
+  }
+
+  false
+}
+
 // Reads just the forms that a joined deck should have, without the program's own reader.
 fn read_cards(deck: Str) -> List<Written> {
   var cards = List<Written>()
@@ -168,8 +188,13 @@ test "on every type of card, references lead to the same things and values keep 
 
   scenarios.run(main.main, autostart: false, () => {
     for at, team in drawn { write_file("t{at}", team.text) }
-    expect run_command("t0 t1 t2 -o out -m map{options}").exit_code == 0
+    ended = run_command("t0 t1 t2 -o out -m map{options}")
+    if is_overconstrained(drawn, mates) {
+      expect ended.exit_code == 1 and ended.stderr.contains("would be dependent in both")
+      return
+    }
 
+    expect ended.exit_code == 0
     deck = read_file("out") else panic("it was written")
     pairs = pair_cards(drawn, mates, read_cards(deck))
     numbers = read_numbers(pairs)

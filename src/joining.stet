@@ -6,6 +6,7 @@ import ./assemblies
 import ./decks { Deck }
 import ./geometry { Point }
 import ./ids { Item }
+import ./rigid
 import ./seams { End, Link, Mate, Refusal, Seam }
 
 pub data Joining {
@@ -43,6 +44,9 @@ pub fn join(models: [Deck], mates: [Mate], tolerance: F64) -> Joining {
 
   // No two points of one deck become one.
   claim if succeeds { keeps_decks_apart(result.joins) }
+
+  // No component of a point becomes dependent in two decks' rigid elements.
+  claim if succeeds { rigid.are_compatible(models, result.joins) }
 
   claim if succeeds { assemblies.are_sound(result.joins, models) }
 
