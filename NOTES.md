@@ -17,8 +17,6 @@
 - **Should displacement directions be compared at the joined points?** Only their systems are. Two
   points very near a cylinder's axis are joined though their radial directions differ, and cylinders
   that differ only by a turn about their axis are refused though their directions agree.
-- **May a joined point depend on two decks' rigid elements?** Yes, with no warning. Whether it's
-  overconstrained is left to the solver. It could be refused.
 
 ## Rules that must always hold
 1. Every reference leads to the same thing after renumbering.
@@ -29,6 +27,7 @@
 6. The map says what became of every identifier.
 7. What can't be joined faithfully is refused, and then no file is changed.
 8. Nothing after `ENDDATA` changes which points are joined.
+9. Joining never makes a component of a point dependent in two decks' rigid elements.
 
 ## Other rules
 Reading:
@@ -67,6 +66,9 @@ Joining:
 - Mates chain, so three decks can meet in one point. The earliest deck's coordinates are kept.
 - Points whose displacement systems (CD) or permanent constraints (PS) differ are refused. Systems
   are compared by their axes, to 0.00001, and not by their numbers.
+- Joins that would make a component dependent in RBE2s of two decks are refused, even through a
+  chain of mates. Components that don't overlap, a point that's independent in one of the two, and
+  an overlap within one deck are accepted.
 - Distances are binary floats, so a gap of exactly the tolerance may fall on either side of it.
 
 Writing:

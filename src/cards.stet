@@ -35,6 +35,11 @@ pub fn Card.value(self, at: Size) -> Str {
   text
 }
 
+// Returns the components that a field such as `631` names, as digits in order.
+pub fn Card.components(self, at: Size) -> List<u8> {
+  "123456".bytes.filter(digit => @value(at).bytes.has(digit))
+}
+
 fn parse_id(kind: Kind, text: Str) -> Id? {
   Id { kind, number: try IdNumber.of(try text.to_int()) }
 }

@@ -107,8 +107,7 @@ fn locate_one(deck: Deck, id: Id, edit known: Map<Id, Frame>) -> Point {
   is_fluid = system is none and card.value(displacement_field).to_int() == -1
   displacement: Frame? = if is_fluid { none } else { resolve(deck, system, edit known) }
 
-  fixed = "123456".bytes.filter(digit => card.value(fixed_field).bytes.has(digit))
-  Point { id, position, displacement, fixed }
+  Point { id, position, displacement, fixed: card.components(fixed_field) }
 }
 
 // Each system is defined in another, so this follows them down to one that's known, and back up.

@@ -62,7 +62,9 @@ pub fn join(models: [Deck], mates: [Mate], tolerance: F64) -> Joining {
     found.push(seam)
   }
 
-  Joining { joins: merge(models, links, tolerance), seams: found }
+  joins = merge(models, links, tolerance)
+  rigid.check_compatible(models, joins)
+  Joining { joins, seams: found }
 }
 
 fn merge(models: [Deck], links: [Link], tolerance: F64) -> Map<Item, Item> {

@@ -64,3 +64,26 @@ test "joined points have to agree on their directions and their permanent constr
     message: "{refused}: their displacement coordinate systems (CD) differ",
   }
 }
+
+// The deck also has a point 3, and these cards.
+fn with_cards(name: Str, cards: Str) -> Deck { deck(name, ",0.", ",9.\nGRID,3,,8.\n{cards}") }
+
+test "a joined point is dependent wherever an RBE2 lists it" {
+  listed = each("1", "2,1", "1,THRU,2", "2,,,\n,1,1.-5,20.")
+  models = [
+    with_cards("a", "RBE2,4,2,12,1\nRBE2,5,2,63,1"),
+    with_cards("b", "RBE2,6,3,456,{listed}"),
+  ]
+
+  expect joined(models, []).is_empty()
+  expect joined(models, [each(mate(0, 1), mate(1, 0))]) fails Refusal {
+    message: "point 1 of b can't be joined to point 1 of a: component 6 would be dependent in both rigid element 6 of b and rigid element 5 of a",
+  }
+}
+
+test "an overlap within one deck, other components and an independent point are accepted" {
+  overlapping = "RBE2,1,2,123,1,1\nRBE2,2,3,13,1"
+  other = each("", "RBE2,1,2,456,1", "RBE2,1,1,123456,2", "RBE2,1,2,,1", "RBE2,1,2,123,3")
+  (a, b) = if each(true, false) { (overlapping, other) } else { (other, overlapping) }
+  expect joined([with_cards("a", a), with_cards("b", b)], [mate(0, 1)]) == ["b1>a1"]
+}

@@ -3,6 +3,108 @@
 import ./cards { Card, Field }
 import ./decks { Deck }
 import ./ids { Id, Item }
+import ./seams { Refusal }
+
+// Where things are among an RBE2's fields.
+const components_field = 1
+const first_dependent_field = 2
+
+// The element is in the point's own deck.
+data Dependence { element: Id, point: Item, component: u8 }
+
+pub fn check_compatible(models: [Deck], joins: Map<Item, Item>) {
+  claim succeeds == are_compatible(models, joins)
+
+  found = find_dependences(models, Set.of(joins.keys() + joins.values()))
+  var firsts = Map<(Item, u8), Dependence>()
+  for at, dependence in found {
+    invariant every done in found[..at] {
+      firsts.get((joins.get(done.point) else done.point, done.component)) is some(earliest)
+        and earliest.point.deck == done.point.deck
+    }
+
+    invariant every (point, component), earliest in firsts {
+      is_dependent(models, earliest.point, component)
+        and (joins.get(earliest.point) else earliest.point) == point
+    }
+
+    kept = joins.get(dependence.point) else dependence.point
+    first = firsts.get_or_insert((kept, dependence.component), dependence)
+
+    // An overlap within one deck was there before, and is left to its team.
+    if first.point.deck != dependence.point.deck { fail overconstrained(models, dependence, first) }
+  }
+}
+
+fn find_dependences(models: [Deck], points: Set<Item>) -> List<Dependence> {
+  claim every found in result { is_dependent(models, found.point, found.component) }
+  claim every point: Item, component: u8 {
+    if points.has(point) and is_dependent(models, point, component) {
+      is_listed(result, point, component)
+    }
+  }
+
+  var dependences = List<Dependence>()
+  for deck, model in models {
+    invariant every point: Item, component: u8 {
+      if points.has(point) and point.deck < deck and is_dependent(models, point, component) {
+        is_listed(dependences, point, component)
+      }
+    }
+
+    spec earlier = dependences
+    for at, card in model.cards {
+      invariant earlier.is_prefix_of(dependences)
+      invariant every done in model.cards[..at] { lists_all(dependences, deck, done, points) }
+
+      if card.card_type is :rbe2 { dependences.extend(dependences_on(deck, card, points)) }
+    }
+  }
+
+  dependences
+}
+
+fn dependences_on(deck: Size, card: Card, points: Set<Item>) -> List<Dependence> {
+  proved require card.card_type is :rbe2
+  claim every found in result {
+    found.point.deck == deck and makes_dependent(card, found.point.id, found.component)
+  }
+
+  claim lists_all(result, deck, card, points)
+
+  components = card.components(components_field)
+  var dependences = List<Dependence>()
+  for at in first_dependent_field..card.fields.size {
+    invariant every done in first_dependent_field..at {
+      if card.fields[done] is :reference(listed) and points.has(Item { deck, id: listed }) {
+        every component in components {
+          is_listed(dependences, Item { deck, id: listed }, component)
+        }
+      }
+    }
+
+    id = card.reference(at) else continue
+    point = Item { deck, id }
+    if not points.has(point) { continue }
+    dependences.extend(components.map(component => Dependence {
+      element: card.id,
+      point,
+      component,
+    }))
+  }
+
+  dependences
+}
+
+fn overconstrained(models: [Deck], a: Dependence, b: Dependence) -> Refusal {
+  (a_deck, b_deck) = (models[a.point.deck].name, models[b.point.deck].name)
+  points =
+    "{a.point.id.describe()} of {a_deck} can't be joined to {b.point.id.describe()} of {b_deck}"
+  elements = "rigid {a.element.describe()} of {a_deck} and rigid {b.element.describe()} of {b_deck}"
+  Refusal {
+    message: "{points}: component {Char(a.component)} would be dependent in both {elements}",
+  }
+}
 
 // No component of a point of the joined deck is dependent in rigid elements of two decks.
 pub spec fn are_compatible(models: [Deck], joins: Map<Item, Item>) -> Bool {
@@ -27,4 +129,16 @@ spec fn makes_dependent(card: Card, point: Id, component: u8) -> Bool {
     and card.fields.get(1) is some(:value(digits))
     and digits.bytes.has(component)
     and any at in 2..card.fields.size { card.fields[at] == Field.reference(point) }
+}
+
+spec fn is_listed(dependences: [Dependence], point: Item, component: u8) -> Bool {
+  any found in dependences { found.point == point and found.component == component }
+}
+
+spec fn lists_all(dependences: [Dependence], deck: Size, card: Card, points: Set<Item>) -> Bool {
+  every point: Item, component: u8 {
+    if points.has(point) and point.deck == deck and makes_dependent(card, point.id, component) {
+      is_listed(dependences, point, component)
+    }
+  }
 }
