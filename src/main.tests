@@ -368,3 +368,36 @@ test "rigid elements may share a joined point if no component depends on both" w
       """
   })
 }
+
+// Returns a deck whose point has a cylindrical CD about the basic z axis.
+fn on_cylinder(position: Str, toward_x: Str) -> Text {
+  "$FACE f 1\nGRID,1,,{position},1\nCORD2C,1,,0.,0.,0.,0.,0.,1.\n,{toward_x}\n"
+}
+
+test "points with opposite radial directions aren't joined" with scenarios {
+  with_tool(() => {
+    write_file("b.bdf", on_cylinder(".00002,0.,0.", "1.,0.,0."))
+    write_file("c.bdf", on_cylinder("-.00002,0.,0.", "1.,0.,0."))
+    expect_failure(
+      "b.bdf c.bdf --mate b:f=c:f -o out -m map",
+      1,
+      "point 1 of c can't be joined to point 1 of b: their displacement directions (CD) differ by more than one degree",
+    )
+  })
+}
+
+test "points whose radial directions agree are joined, wherever theta starts" with scenarios {
+  with_tool(() => {
+    write_file("a.bdf", on_cylinder("2.,0.,0.", "1.,0.,0."))
+    write_file("b.bdf", on_cylinder("2.,.00008,0.", "0.,1.,0."))
+    expect run_command(mated).exit_code == 0
+    expect read_file("map") == """
+      deck,kind,old,new,change,joined_deck,joined_old
+      a,point,1,1,kept,,
+      a,frame,1,1,kept,,
+      b,point,1,1,joined,a,1
+      b,frame,1,2,renumbered,,
+
+      """
+  })
+}
