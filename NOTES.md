@@ -14,9 +14,6 @@
   whose fields are separated by commas. Some solvers round such a value, or reject it.
 - **What if a value runs into the next field?** It's read by its columns, even after a tab, so a
   narrow `412.3456789` is 412.3456 and then 789. Refusing integers for reals would catch most of these.
-- **Should displacement directions be compared at the joined points?** Only their systems are. Two
-  points very near a cylinder's axis are joined though their radial directions differ, and cylinders
-  that differ only by a turn about their axis are refused though their directions agree.
 
 ## Rules that must always hold
 1. Every reference leads to the same thing after renumbering.
@@ -28,6 +25,7 @@
 7. What can't be joined faithfully is refused, and then no file is changed.
 8. Nothing after `ENDDATA` changes which points are joined.
 9. Joining never makes a component of a point dependent in two decks' rigid elements.
+10. Joining never turns a point's displacement directions by more than one degree.
 
 ## Other rules
 Reading:
@@ -65,11 +63,16 @@ Joining:
 - A point that's within the tolerance of two points of the other face is refused.
 - Mates chain, so three decks can meet in one point. The earliest deck's coordinates are kept.
 - Points whose displacement systems (CD) or permanent constraints (PS) differ are refused. Systems
-  are compared by their axes, to 0.00001, and not by their numbers.
+  are compared by their axes, to 0.00001, and not by their numbers. Cylindrical and spherical ones
+  may differ by a turn about their shared z axis.
+- Each of the dropped point's three directions has to be within one degree of the kept point's.
+  Within 1e-9 of the axis, the angle about it is 0 in the point's own system. Within 1e-9 of a
+  sphere's centre, both angles are.
 - Joins that would make a component dependent in RBE2s of two decks are refused, even through a
   chain of mates. Components that don't overlap, a point that's independent in one of the two, and
   an overlap within one deck are accepted.
-- Distances are binary floats, so a gap of exactly the tolerance may fall on either side of it.
+- Distances and angles are binary floats, so a gap of exactly the tolerance, or a turn of exactly one
+  degree, may fall on either side of the limit.
 
 Writing:
 - Cards stay in their order, and values keep their spelling if it fits. If not, they first lose

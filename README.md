@@ -76,9 +76,9 @@ The proofs say what's true of a run that succeeds. That sound decks are accepted
 
 **Checked on every run,** with a proof that the run is refused otherwise: each mate has at least
 one pair, no chain of mates moves a point farther than the tolerance, no two points of one deck
-become one, and joined points have matching displacement systems and permanent constraints. Near the
-axis of a curved system their directions can still differ (NOTES.md). It's also proved that a
-refusal comes before any file is changed.
+become one, joined points have matching displacement systems and permanent constraints, and none of
+their directions, as the program works them out, turns by more than one degree. It's also proved
+that a refusal comes before any file is changed.
 
 **Only tested:**
 - Splitting lines into fields, continuations, and putting fields into their columns. Tests draw

@@ -39,17 +39,15 @@ fn fields(vector: Vector) -> Text {
 }
 
 fn Spot.deck(self, is_sphere: Bool) -> Deck {
-  decks.parse(
-    "team",
+  text = """
+    $FACE f 1
+    GRID,1,9,{fields(@position())},5
+    {if is_sphere { "CORD2S" } else { "CORD2C" }},5,9,0.,0.,0.,0.,0.,1.
+    ,{fields(turned(axes[0], 0.0, @start))}
+    CORD2R,9,,1.,-2.,.5,2.,1.,3.
+    ,-1.,0.,1.
     """
-      $FACE f 1
-      GRID,1,9,{fields(@position())},5
-      {if is_sphere { "CORD2S" } else { "CORD2C" }},5,9,0.,0.,0.,0.,0.,1.
-      ,{fields(turned(axes[0], 0.0, @start))}
-      CORD2R,9,,1.,-2.,.5,2.,1.,3.
-      ,-1.,0.,1.
-      """,
-  )
+  decks.parse("team", text)
 }
 
 // Returns three spots, whose angles often differ by just under or just over a degree.

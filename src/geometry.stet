@@ -38,7 +38,14 @@ const direction_tolerance = 1e-5
 // Below this sine, three points count as being on one line, since rounding would set the plane.
 const min_sine = 1e-9
 
+// This near an axis or a sphere's centre, rounding would set a point's angle, so it's taken as 0.
+const on_axis_radius = 1e-9
+
 pub fn distance(a: Vector, b: Vector) -> F64 { (a - b).length() }
+
+pub fn degrees_between(a: Vector, b: Vector) -> F64 {
+  a.cross(b).length().atan2(a.dot(b)).to_degrees()
+}
 
 // With exact arithmetic the distance would be enough, but a gap under about 1e-154 loses digits
 // when it's squared.
@@ -49,8 +56,8 @@ pub spec fn coincide(a: Vector, b: Vector, tolerance: F64) -> Bool {
     and -tolerance <= a.z - b.z <= tolerance
 }
 
-// Returns true if a component means the same direction in both systems.
-pub fn Frame.has_directions_of(self, other: Frame, tolerance: F64) -> Bool {
+// Returns true if both systems give the same directions at any place that's well off their axis.
+pub fn Frame.matches(self, other: Frame, tolerance: F64) -> Bool {
   offset = @origin - other.origin
   origins_agree = match @shape {
     :rectangular => true
@@ -60,8 +67,32 @@ pub fn Frame.has_directions_of(self, other: Frame, tolerance: F64) -> Bool {
 
   @shape == other.shape
     and origins_agree
-    and distance(@x, other.x) <= direction_tolerance
+    and (@shape is :cylindrical | :spherical or distance(@x, other.x) <= direction_tolerance)
     and distance(@z, other.z) <= direction_tolerance
+}
+
+// Returns where components 1, 2 and 3 point at a position. All are in basic coordinates.
+pub fn Frame.directions_at(self, position: Vector) -> [Vector; 3] {
+  offset = position - @origin
+  (x, y, z) = (offset.dot(@x), offset.dot(@y), offset.dot(@z))
+  from_axis = x.hypot(y)
+  about_axis = if from_axis <= on_axis_radius { 0.0 } else { y.atan2(x) }
+  (outward, around) = turn(@x, @y, about_axis)
+  match @shape {
+    :rectangular => [@x, @y, @z]
+    :cylindrical => [outward, around, @z]
+    :spherical => {
+      from_pole = if offset.length() <= on_axis_radius { 0.0 } else { from_axis.atan2(z) }
+      (radial, southward) = turn(@z, outward, from_pole)
+      [radial, southward, around]
+    }
+  }
+}
+
+// Turns two perpendicular axes in their plane, from the first toward the second.
+fn turn(first: Vector, second: Vector, radians: F64) -> (Vector, Vector) {
+  (sine, cosine) = (radians.sin(), radians.cos())
+  (first.scale(cosine) + second.scale(sine), second.scale(cosine) - first.scale(sine))
 }
 
 // Cylindrical coordinates are R, theta and Z, and spherical ones R, theta and phi, in degrees.

@@ -60,12 +60,21 @@ test "systems have the same directions if only an origin that doesn't matter dif
   turned = "0.,0.,0.,0.,0.,1.\n,1.,.001,0."
   cylinder = directions("CORD2C", upright)
 
-  expect directions("CORD2R", aside).has_directions_of(basic, 1e-4)
-  expect not directions("CORD2R", turned).has_directions_of(basic, 1e-4)
-  expect not cylinder.has_directions_of(basic, 1e-4)
-  expect directions("CORD2C", raised).has_directions_of(cylinder, 1e-4)
-  expect not directions("CORD2C", aside).has_directions_of(cylinder, 1e-4)
-  expect not directions("CORD2S", raised).has_directions_of(directions("CORD2S", upright), 1e-4)
+  expect directions("CORD2R", aside).matches(basic, 1e-4)
+  expect not directions("CORD2R", turned).matches(basic, 1e-4)
+  expect not cylinder.matches(basic, 1e-4)
+  expect directions("CORD2C", raised).matches(cylinder, 1e-4)
+  expect not directions("CORD2C", aside).matches(cylinder, 1e-4)
+  expect not directions("CORD2S", raised).matches(directions("CORD2S", upright), 1e-4)
+}
+
+test "curved systems may be turned about their axis, but not tilted or reversed" {
+  name = each("CORD2C", "CORD2S")
+  frame = directions(name, upright)
+
+  expect directions(name, "0.,0.,0.,0.,0.,1.\n,-1.,2.,0.").matches(frame, 1e-4)
+  expect not directions(name, "0.,0.,0.,0.,.001,1.\n,1.,0.,0.").matches(frame, 1e-4)
+  expect not directions(name, "0.,0.,0.,0.,0.,-1.\n,1.,0.,0.").matches(frame, 1e-4)
 }
 
 test "a point is refused if its system carries it beyond the largest float" {

@@ -202,8 +202,8 @@ fn collapsed(models: [Deck], a: End, b: End) -> Refusal {
 fn check_replaceable(models: [Deck], dropped: End, kept: End, tolerance: F64) {
   claim succeeds == is_replaceable(dropped.point, kept.point, tolerance)
 
-  has_same_directions = match (dropped.point.displacement, kept.point.displacement) {
-    (some(a), some(b)) => a.has_directions_of(b, tolerance)
+  systems_match = match (dropped.point.displacement, kept.point.displacement) {
+    (some(a), some(b)) => a.matches(b, tolerance)
     (none, none) => true
     else => false
   }
@@ -211,8 +211,10 @@ fn check_replaceable(models: [Deck], dropped: End, kept: End, tolerance: F64) {
   gap = seams.gap(dropped, kept)
   reason = if not (gap <= tolerance) {
     "a chain of mates would move it by {seams.show_length(gap)}, which is over the tolerance"
-  } else if not has_same_directions {
+  } else if not systems_match {
     "their displacement coordinate systems (CD) differ"
+  } else if not directions_agree(dropped.point, kept.point) {
+    "their displacement directions (CD) differ by more than one degree"
   } else if dropped.point.fixed != kept.point.fixed {
     "their permanent constraints (PS) differ"
   } else {
@@ -222,4 +224,13 @@ fn check_replaceable(models: [Deck], dropped: End, kept: End, tolerance: F64) {
   fail Refusal {
     message: "{dropped.label(models)} can't be joined to {kept.label(models)}: {reason}",
   }
+}
+
+const max_turn_degrees = 1.0
+
+// Near the axis of a curved system, even a tiny move can turn a point's directions right around.
+fn directions_agree(dropped: Point, kept: Point) -> Bool {
+  (some(a), some(b)) = (dropped.displacement, kept.displacement) else return true
+  (before, after) = (a.directions_at(dropped.position), b.directions_at(kept.position))
+  [0, 1, 2].all(at => geometry.degrees_between(before[at], after[at]) <= max_turn_degrees)
 }

@@ -63,7 +63,9 @@ spec fn is_replaceable(dropped: Point, kept: Point, tolerance: F64) -> Bool {
     and dropped.fixed == kept.fixed
     and (dropped.displacement is none) == (kept.displacement is none)
     and if dropped.displacement is some(a) and kept.displacement is some(b) {
-      a.has_directions_of(b, tolerance)
+      (before, after) = (a.directions_at(dropped.position), b.directions_at(kept.position))
+      a.matches(b, tolerance)
+        and every at in 0..3 { geometry.degrees_between(before[at], after[at]) <= 1.0 }
     }
 }
 
