@@ -15,7 +15,8 @@ That writes the same as [test/lander.bdf](test/lander.bdf) and [test/lander.csv]
 - **Decks** are named after their files, so `examples/legs.bdf` is `legs`. Where numbers collide or
   points are joined, the deck that's given first keeps its own.
 - **A face** is declared by a comment in its deck, such as `$FACE tops 1 2 10 THRU 20`. Several
-  lines may add to one face.
+  lines may add to one face, up to `ENDDATA`. A line such as `$FACE SHEET PROPERTIES` is refused as a
+  mistyped face. `$ FACE`, with a space, starts a plain comment.
 - **`--mate DECK:FACE=DECK:FACE`** joins the points of two faces that are within `--tolerance` of
   each other in basic coordinates. That's 0.0001 by default, in the decks' units, which have to agree.
 - **The map** is CSV, with a row for every identifier. In `legs,point,1,9,joined,deck,9`, point 1 of

@@ -61,7 +61,11 @@ test "a face needs a name and points of its own deck" {
 
 test "a face's name has to be UTF-8, though a remark after it needn't be" {
   latin = concat([points, "$FACE t", [0xE4], " 1\n$FACE t", [0xF6], " 2\n"])
-  expect parse("legs", latin) fails Problem { line: 5, message: "$FACE has to be in UTF-8" }
+  expect parse("legs", latin) fails Problem {
+    line: 5,
+    message: "$FACE has to be in UTF-8 ($ FACE, with a space, starts a plain comment)",
+  }
+
   expect parse("legs", concat([points, "$FACE tä 1 $ 20", [0xB0], "C"])).faces.keys() == ["tä"]
 }
 

@@ -20,21 +20,22 @@ pub fn parse(comment: Comment, points: [IdNumber]) -> Declaration {
   }
 
   (code, _remark) = comment.text[keyword.size..].cut('$')
-  text = code.utf8()
-    else fail Problem { line: comment.line, message: "{keyword} has to be in UTF-8" }
+  text = code.utf8() else fail malformed(comment, "{keyword} has to be in UTF-8")
   words = text.replace(",", " ").words().map(word => copy word)
   if words.is_empty() or words[0].to_int() is not none or words[0].has('=') {
-    fail Problem {
-      line: comment.line,
-      message: "{keyword} needs a name, which can't be a number or have an =",
-    }
+    fail malformed(comment, "{keyword} needs a name, which can't be a number or have an =")
   }
 
   listed = cards.point_list(words[1..], points) catch BadList(bad) {
-    fail Problem { line: comment.line, message: "{keyword} {words[0]}: {bad.message}" }
+    fail malformed(comment, "{keyword} {words[0]}: {bad.message}")
   }
 
   Declaration { name: words[0], points: listed }
+}
+
+// The line may be prose, such as `$FACE SHEET PROPERTIES`, but a mistyped face mustn't pass for it.
+fn malformed(comment: Comment, reason: Str) -> Problem {
+  Problem { line: comment.line, message: "{reason} ($ FACE, with a space, starts a plain comment)" }
 }
 
 // Declares a face, in as many lines as it takes.

@@ -401,3 +401,18 @@ test "points whose radial directions agree are joined, wherever theta starts" wi
       """
   })
 }
+
+test "prose that starts with $FACE is refused, and the message says what to write" with scenarios {
+  with_tool(() => {
+    write_file("b.bdf", "{mass}$FACE SHEET PROPERTIES\nENDDATA\n")
+    expect_failure(
+      "b.bdf -o out -m map",
+      1,
+      `b.bdf:3: $FACE SHEET: "PROPERTIES" should be a point's number ($ FACE, with a space, starts a plain comment)`,
+    )
+
+    write_file("b.bdf", "{mass}$ FACE SHEET PROPERTIES\nENDDATA\n")
+    expect run_command("b.bdf -o out -m map") == CommandResult {}
+    expect read_file("out")?.ends_with("\n$ FACE SHEET PROPERTIES\nENDDATA\n") == true
+  })
+}
