@@ -1,19 +1,9 @@
 # Notes
 
 ## Open questions
-- **Which dialect?** SPEC.md names none. The cards are Nastran's, in MSC's field order.
-- **How is a mating face named?** By a comment in its deck, `$FACE name points…`, so that the deck
-  stays valid for a solver. Faces are paired on the command line, and never by sharing a name.
-- **Must every point of a face find a partner?** No, since a small foot may stand on a large panel.
-  Points that are left over get a warning. Two faces with no point in common are refused.
-- **May a deck use another deck's material or property?** No. Each deck has to define all that it
-  refers to, or the number could lead to whatever another team happened to give it.
-- **Are load sets or constraint sets with one number meant to be one set?** They're taken to
-  collide, like any other identifiers, so the later deck's set gets a new number.
-- **What of a value that's too long even for a wide field?** It keeps its digits, on a wide card
-  whose fields are separated by commas. Some solvers round such a value, or reject it.
-- **What if a value runs into the next field?** It's read by its columns, even after a tab, so a
-  narrow `412.3456789` is 412.3456 and then 789. Refusing integers for reals would catch most of these.
+- **Should joining refuse other clashes with a rigid element?** A joined point may be dependent in
+  one deck's RBE2 and fixed by another deck's SPC or SPC1, and two decks' RBE2s may depend on each
+  other in a loop. Both are accepted with no warning, and left to the solver. They could be refused.
 
 ## Rules that must always hold
 1. Every reference leads to the same thing after renumbering.
@@ -29,6 +19,8 @@
 
 ## Other rules
 Reading:
+- The cards are Nastran's, in MSC's field order.
+- Each deck has to define all that it refers to, so it can't use another's material or property.
 - Lines before `BEGIN BULK` and after `ENDDATA`, other than comments, are left out with a warning.
   The joined deck has both lines, without any remarks that were on them, and no case control.
 - A `$FACE` line before `BEGIN BULK` declares its face. One after `ENDDATA` is left out unread,
@@ -57,9 +49,12 @@ Numbering:
 - New numbers count up from the highest of their kind in any deck. After 99,999,999 they fill gaps.
 - A point that's joined to another no longer collides with anything.
 - Identical materials or properties of two decks stay separate.
-- A renumbered load set or constraint set gets a warning, since case control selects it by number.
+- Load sets and constraint sets collide like any other identifiers. One that's renumbered gets a
+  warning, since case control selects it by number.
 
 Joining:
+- Faces are paired by `--mate`, and never by sharing a name.
+- A face's points that find no partner get a warning. Two faces with no point in common are refused.
 - A point that's within the tolerance of two points of the other face is refused.
 - Mates chain, so three decks can meet in one point. The earliest deck's coordinates are kept.
 - Points whose displacement systems (CD) or permanent constraints (PS) differ are refused. Systems
@@ -71,12 +66,15 @@ Joining:
 - Joins that would make a component dependent in RBE2s of two decks are refused, even through a
   chain of mates. Components that don't overlap, a point that's independent in one of the two, and
   an overlap within one deck are accepted.
+- The components in a PS or an RBE2's CM are whichever of the digits 1 to 6 are written there.
 - Distances and angles are binary floats, so a gap of exactly the tolerance, or a turn of exactly one
   degree, may fall on either side of the limit.
 
 Writing:
 - Cards stay in their order, and values keep their spelling if it fits. If not, they first lose
   their exponent letter and padding zeros, so `2.5000000E+02` is a narrow `250.`.
+- A value that's too long even for a wide field keeps its digits, on a wide card whose fields are
+  separated by commas. Some solvers round such a value, or reject it.
 - `THRU` becomes a list of the deck's own points, and a blank property becomes its number.
 - Blanks in a list of points are left out. Those between an RBE2's last point and its reals stay.
 - Comments are kept, but numbers in them aren't changed. Faces are renumbered, and renamed

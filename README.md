@@ -23,6 +23,9 @@ That writes the same as [test/lander.bdf](test/lander.bdf) and [test/lander.csv]
   `legs` is now point 9, because it was joined to point 9 of `deck`. Others are `kept` or `renumbered`.
 - **Fields** may be narrow (8 characters), wide (16) or separated by commas, and cards may be
   continued. `1.5E-3`, `1.5D-3` and `1.5-3` are one number.
+- **A value that runs into the next field isn't always caught.** On a line with no commas, fields are
+  read by their columns, even after a tab, and an integer is accepted as a real. So a narrow
+  `412.3456789` is read as 412.3456 and then 789. Give such a value a wide field, or use commas.
 - **It exits** with 0 if both files were written, 1 if it refuses the decks, 2 for a wrong argument
   or a file that it can't read, and 3 if it can't write.
 
@@ -81,11 +84,17 @@ become one, joined points have matching displacement systems and permanent const
 their directions, as the program works them out, turns by more than one degree. It's also proved
 that a refusal comes before any file is changed.
 
+Every run also checks that no component of a point is dependent in two decks' RBE2s. Once their cards
+are read, it's proved that this check refuses every such model, and no other.
+
 **Only tested:**
 - Splitting lines into fields, continuations, and putting fields into their columns. Tests draw
-  continued cards in every form, and values that spill past a line's end.
+  continued cards in every form and mix of widths, and values that spill past a line's end.
+- That a deck that's cut off after `BEGIN BULK` is refused, and that nothing after `ENDDATA` changes
+  its cards or faces.
 - Which of a card's fields are references, and reading lists of points, `THRU` and `$FACE`.
 - The arithmetic of coordinate systems, distances and directions, and reading permanent constraints.
+  A test draws points on, near and far from the axes of cylinders and spheres.
 - That no spelling is shorter than the one that's chosen.
 - That each deck is read from its own file, and each output goes to its own.
 - That the two files are in order and hold nothing extra, that each is replaced whole, even in a

@@ -24,6 +24,12 @@ test "one card in each form" {
 
 expect cards("GRID    12345678       01.234567-1.23456") == ["GRID|12345678|0|1.234567|-1.23456"]
 
+test "a value that runs into the next field is read by its columns" {
+  line = each("MAT1    1       412.3456789", "MAT1\t1\t412.3456789")
+  expect cards(line) == ["MAT1|1|412.3456|789"]
+  expect decks.parse("spilled", line).cards.size == 1
+}
+
 test "a continuation starts a new row, however short the line above it is" {
   text = each(
     "MAT1    1       2.\n        3.",
