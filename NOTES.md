@@ -1,13 +1,17 @@
 # Notes
 
 ## Open questions
-- **Should joining refuse other clashes with a rigid element?** A joined point may be dependent in
-  one deck's RBE2 and fixed by another deck's SPC or SPC1, and two decks' RBE2s may depend on each
-  other in a loop. Both are accepted with no warning, and left to the solver. They could be refused.
+- **Should a LOAD that had no GRAV be refused if it gains two?** Two of its members may each be joined
+  to a set with gravity. That's accepted with no warning, since the ticket only refuses a LOAD that
+  already reached one. It's right for accelerations along two axes, but could apply gravity twice.
+- **Should supports be compared across an SPCADD's members?** One member may hold a joined point at
+  one value, while another is joined to a set that holds it at a second. That's left to the solver,
+  since the two aren't in one joined set.
 
 ## Rules that must always hold
 1. Every reference leads to the same thing after renumbering.
-2. An identifier keeps its number unless it collides, and no two things end up with one number.
+2. An identifier keeps its number unless it collides or is joined, and two things only end up with
+   one number if they're joined.
 3. Points are joined only on declared mating faces, however close others may be.
 4. Joining never moves a point farther than the tolerance, and never joins two points of one deck.
 5. No value loses a digit. One that won't fit a narrow field gets a wide card.
@@ -16,6 +20,9 @@
 8. Nothing after `ENDDATA` changes which points are joined.
 9. Joining never makes a component of a point dependent in two decks' rigid elements.
 10. Joining never turns a point's displacement directions by more than one degree.
+11. Sets become one only where the options say so, whatever their numbers.
+12. A joined set has every force, moment, pressure and support of its parts exactly once, and at most
+    one deck's gravity.
 
 ## Other rules
 Reading:
@@ -41,16 +48,20 @@ Reading:
 - An integer is accepted as a real, except where it would be a reference, as in a CQUAD4's angle.
 - A real whose power of ten is beyond about ±2,147,483,647 is refused, however it's spelled.
 - Superelements and a CBEAM's scalar points are refused.
+- A PLOAD4 may name any element. The ends of its `THRU` range needn't be elements, but a range with
+  no CTRIA3 or CQUAD4 is refused.
+- A combination (LOAD or SPCADD) is refused if it has no member, has a combination as a member, or
+  shares its set with another card. So is a LOAD's factor with no set after it.
 - Decks whose files have one name keep their folders in theirs, as in `legs/model`. White space,
   `:`, `=`, `,` and `$` in a name become `_`.
 
 Numbering:
 - Each kind is numbered by itself. Masses and rigid elements count as elements.
 - New numbers count up from the highest of their kind in any deck. After 99,999,999 they fill gaps.
-- A point that's joined to another no longer collides with anything.
+- A point or a set that's joined to another no longer collides with anything.
 - Identical materials or properties of two decks stay separate.
-- Load sets and constraint sets collide like any other identifiers. One that's renumbered gets a
-  warning, since case control selects it by number.
+- Load sets and constraint sets collide like any other identifiers. One whose number changes, even by
+  joining, gets a warning, since case control selects it by number.
 
 Joining:
 - Faces are paired by `--mate`, and never by sharing a name.
@@ -66,9 +77,30 @@ Joining:
 - Joins that would make a component dependent in RBE2s of two decks are refused, even through a
   chain of mates. Components that don't overlap, a point that's independent in one of the two, and
   an overlap within one deck are accepted.
-- The components in a PS or an RBE2's CM are whichever of the digits 1 to 6 are written there.
+- Loops of RBE2s are left to the solver.
+- The components in a PS, an SPC, an SPC1 or an RBE2's CM are whichever of the digits 1 to 6 are
+  written there.
 - Distances and angles are binary floats, so a gap of exactly the tolerance, or a turn of exactly one
   degree, may fall on either side of the limit.
+
+Joining sets:
+- `--load` and `--constraint` chain as mates do. Joining a combination is refused, and so is a chain
+  that brings two sets of one deck together. A wrong option is reported ahead of any refusal to join.
+- A set's gravity is the sum of its GRAV cards' vectors, each times its scale, in basic coordinates.
+  MB plays no part. Of joined sets with GRAV cards, only the earliest deck's cards are written, though
+  the others' comments are.
+- Each other gravity has to be within 0.0001 of the kept one's length of it. That's in binary floats,
+  so a difference of exactly the limit may fall on either side.
+- A GRAV that has to be compared is refused if its system is cylindrical, spherical or can't be worked
+  out, or if it's too large for a float. One that's alone in its joined set isn't looked at.
+- A LOAD that has a member with a GRAV is refused if a member with none would gain one, whatever the
+  factors are.
+- Two decks can't hold one component of a joined point at different values in one joined set. SPC1 and
+  a blank mean zero. Values are compared exactly, as decimals, so `1`, `1.` and `.1+1` are equal, as
+  are `0.` and `-0.`. Equal ones are both written. A difference within one deck is left to its team.
+- A joined point's component that's dependent in one deck's RBE2 and held by another's SPC or SPC1 is
+  refused if `--constraint` names that card's set. Otherwise the set gets one warning, which gives
+  the first such component and counts the other points.
 
 Writing:
 - Cards stay in their order, and values keep their spelling if it fits. If not, they first lose
@@ -76,6 +108,9 @@ Writing:
 - A value that's too long even for a wide field keeps its digits, on a wide card whose fields are
   separated by commas. Some solvers round such a value, or reject it.
 - `THRU` becomes a list of the deck's own points, and a blank property becomes its number.
+- A PLOAD4 with `THRU` becomes a card for each of the deck's CTRIA3s and CQUAD4s in the range, by
+  ascending old number. Its comments come once, before the first.
+- Blanks among a combination's members stay where they are.
 - Blanks in a list of points are left out. Those between an RBE2's last point and its reals stay.
 - Comments are kept, but numbers in them aren't changed. Faces are renumbered, and renamed
   `DECK:FACE`, so that a joined deck can be mated again.
