@@ -12,6 +12,7 @@ pub table Slot      | target: Kind? = none | expected: Str {
   optional_point    | Kind.point           | "a point's number, 0 or blank"
   // A point, or else the first part of a vector.
   orientation       | Kind.point           | "a point's number, or a vector of reals"
+  element           | Kind.element         | "an element's number"
   // If it's blank, the property has the element's own number.
   property          | Kind.property        | "a property's number"
   material          | Kind.material        | "a material's number"
@@ -68,6 +69,13 @@ const restraints: List<Slot> = [:point, :number, :number, :optional_point, :numb
 // G, CID, F or M, N1 to N3
 const point_load: List<Slot> = [:point, :frame] + many(4, :number)
 
+// EID, P1 to P4, G1, G3, CID, N1 to N3, SORL, LDIR. pressures.stet deals with THRU beforehand.
+const pressure: List<Slot> = many(1, :element)
+  + many(4, :number)
+  + [:optional_point, :optional_point, :frame]
+  + many(3, :number)
+  + many(2, :any_value)
+
 // MID, T, THETA, SOUT
 pub const ply: List<Slot> = [:optional_material, :number, :number, :any_value]
 
@@ -118,6 +126,7 @@ pub table CardType | defines: Kind | slots: List<Slot>   | tail: Tail = :nothing
   force            | :load         | point_load
   moment           | :load         | point_load
   grav             | :load         | many(1, :frame) + many(5, :number)
+  pload4           | :load         | pressure
 }
 
 pub fn CardType.title(self) -> Text { @name.upper_ascii() }

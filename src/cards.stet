@@ -40,9 +40,8 @@ pub fn Card.components(self, at: Size) -> List<u8> {
   "123456".bytes.filter(digit => @value(at).bytes.has(digit))
 }
 
-fn parse_id(kind: Kind, text: Str) -> Id? {
-  Id { kind, number: try IdNumber.of(try text.to_int()) }
-}
+fn parse_number(text: Str) -> IdNumber? { IdNumber.of(try text.to_int()) }
+fn parse_id(kind: Kind, text: Str) -> Id? { Id { kind, number: try parse_number(text) } }
 
 // Returns a card's type and the identifier that it defines.
 pub fn identify(raw: RawCard) -> (CardType, Id) {
@@ -51,10 +50,12 @@ pub fn identify(raw: RawCard) -> (CardType, Id) {
     message: "{raw.name} isn't in the table of card types, so its references can't be renumbered",
   }
 
-  id = parse_id(card_type.defines, field_at(raw, 0))
-    else fail wrong_field(raw, 0, "a number from 1 to {ids.max_number}")
+  (card_type, Id { kind: card_type.defines, number: number_at(raw, 0) })
+}
 
-  (card_type, id)
+pub fn number_at(raw: RawCard, at: Size) -> IdNumber {
+  parse_number(field_at(raw, at))
+    else fail wrong_field(raw, at, "a number from 1 to {ids.max_number}")
 }
 
 pub spec fn defines(raw: RawCard, id: Id) -> Bool { identify(raw) returns (_, own) and own == id }
@@ -183,7 +184,7 @@ fn allows_value(slot: Slot, text: Str) -> Bool {
     :number => text.is_empty() or numbers.parse(text) is not none
     :any_value => text.is_empty() or numbers.parse(text) is not none or is_word(text)
     :unused => text.is_empty()
-    :point | :property | :material => false
+    :point | :element | :property | :material => false
     :zero | :optional_point | :frame => is_absent
     :optional_material | :frame_or_flag => is_absent or text.to_int() == -1
     :orientation | :frame_or_angle => is_absent or is_real(text)
@@ -221,13 +222,12 @@ pub fn point_list(fields: [Text], points: [IdNumber]) -> List<Id> {
     first = listed_point(words[at])
     if at + 2 < words.size and words[at + 1].equals_no_case_ascii("THRU") {
       last = listed_point(words[at + 2])
-      low = points.partition_point(number => number < first.number)
-      high = points.partition_point(number => number <= last.number)
-      if low >= high {
+      covered = ids.in_range(points, first.number, last.number)
+      if covered.is_empty() {
         fail BadList { message: "this deck has no points in {first.number} THRU {last.number}" }
       }
 
-      for number in points[low..high] { listed.push(Id { kind: :point, number }) }
+      for number in covered { listed.push(Id { kind: :point, number }) }
       at += 3
     } else {
       listed.push(first)

@@ -75,6 +75,12 @@ test "loads and constraints" {
   expect show("SPC1,1,123,2,,4") == "constraint 1,123,point 2,point 4"
 }
 
+test "pressures" {
+  expect show("PLOAD4,1,2,3,4,5,6,7,8\n,9,1,2,3,LINE,X")
+    == "load 1,element 2,3,4,5,6,point 7,point 8,frame 9,1,2,3,LINE,X"
+  expect refusal("PLOAD4,1,,3.") == "PLOAD4: field 3 should be an element's number, but is blank"
+}
+
 test "a blank property is the one with the element's number" {
   expect show("CROD,9,,3,4") == "element 9,property 9,point 3,point 4"
 }

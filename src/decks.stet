@@ -2,6 +2,7 @@
 import ./cards { Card }
 import ./faces
 import ./ids { Id, IdNumber, Item }
+import ./pressures
 import ./reading { Comment, Problem }
 
 pub type Deck {
@@ -44,19 +45,21 @@ pub fn Deck.card(self, id: Id) -> read Card {
 }
 
 pub fn parse(name: Str, file: [u8]) -> Deck {
-  // The deck has a card for each one in the file, in order.
+  // The deck has a card for each one in the file, in order, once ranges of pressures are expanded.
   claim if succeeds {
     reading.read(file) returns found
-      and result.cards.size == found.cards.size
-      and every at, card in result.cards { cards.defines(found.cards[at], card.id) }
+      and pressures.expand_ranges(found.cards) returns expanded
+      and result.cards.size == expanded.size
+      and every at, card in result.cards { cards.defines(expanded[at], card.id) }
   }
 
   listing = reading.read(file)
   if listing.cards.is_empty() { fail Problem { line: 1, message: "there are no cards" } }
 
+  raw_cards = pressures.expand_ranges(take listing.cards)
   var definitions = Map<Id, Size>(), points = List<IdNumber>()
-  spec raws = listing.cards
-  for at, raw in listing.cards {
+  spec raws = raw_cards
+  for at, raw in raw_cards {
     invariant every id, first in definitions { first < at and cards.defines(raws[first], id) }
     invariant every done in 0..at {
       every id: Id {
@@ -69,7 +72,7 @@ pub fn parse(name: Str, file: [u8]) -> Deck {
     (_, id) = cards.identify(raw)
     if definitions.get(id) is some(first) {
       if id.kind.is_set { continue }
-      message = "{id.describe()} is already defined on line {listing.cards[first].line}"
+      message = "{id.describe()} is already defined on line {raw_cards[first].line}"
       fail Problem { line: raw.line, message }
     }
 
@@ -79,7 +82,7 @@ pub fn parse(name: Str, file: [u8]) -> Deck {
 
   points.sort()
   var parsed = List<Card>(), declared = Map<Text, Set<Id>>()
-  for at, raw in take listing.cards {
+  for at, raw in take raw_cards {
     invariant parsed.size == at
       and every done, card in parsed { cards.defines(raws[done], card.id) }
 

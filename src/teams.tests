@@ -34,6 +34,7 @@ pub const layouts: List<(Text, Text)> = [
   ("FORCE", "load point frame? r r r r"),
   ("MOMENT", "load point frame? r r r r"),
   ("GRAV", "load frame? r r r r i"),
+  ("PLOAD4", "load element r r r r point? point? frame? r r r w w"),
 ]
 
 pub data Thing { kind: Text, number: Int }
@@ -177,6 +178,19 @@ fn frame_card(frame: Frame, parent: Frame) -> Card {
   card
 }
 
+// Retypes a pressure with THRU, and returns the cards that it then stands for.
+fn draw_range(edit rng: Rng, pressure: Card, shells: [Int]) -> List<Card> {
+  middle = pick(edit rng, shells)
+  (first, last) = (max(middle - rng.below(12), 1), min(middle + rng.below(12), 99_999_999))
+  shells.filter(number => first <= number <= last).sorted().map(number => {
+    var card = copy pressure
+    (card.typed[1], card.typed[6], card.typed[7]) = ("{first}", "THRU", "{last}")
+    card.cells[0] = :reference(Thing { kind: "element", number })
+    (card.cells[5], card.cells[6]) = (:value(""), :value(""))
+    card
+  })
+}
+
 pub fn draw(edit rng: Rng) -> Team {
   var numbers = Numbers(), cards = List<Card>(), text = ""
   for (kind, count) in [("point", 7), ("frame", 4), ("element", 11), ("property", 9)] {
@@ -229,6 +243,14 @@ pub fn draw(edit rng: Rng) -> Team {
   }
 
   rng.shuffle(edit cards)
-  for card in cards { text.add(typist.card(edit rng, card.name, card.typed)) }
-  Team { cards, sites, faces, text }
+  shells = cards.filter(card => card.name is "CTRIA3" | "CQUAD4").map(card => card.own.number)
+  var meant = List<Card>()
+  for card in cards {
+    is_range = card.name == "PLOAD4" and rng.chance(0.5)
+    parts: List<Card> = if is_range { draw_range(edit rng, card, shells) } else { [card] }
+    text.add(typist.card(edit rng, card.name, parts[0].typed))
+    meant.append(parts)
+  }
+
+  Team { cards: meant, sites, faces, text }
 }
