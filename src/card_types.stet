@@ -20,6 +20,8 @@ pub table Slot      | target: Kind? = none | expected: Str {
   frame             | Kind.frame           | "a coordinate system's number, 0 or blank"
   frame_or_flag     | Kind.frame           | "a coordinate system's number, 0, -1 or blank"
   frame_or_angle    | Kind.frame           | "a coordinate system's number, or a real angle"
+  load              | Kind.load            | "a load set's number"
+  constraint        | Kind.constraint      | "a constraint set's number"
 }
 
 // What may follow a card's fixed fields.
@@ -29,6 +31,8 @@ pub type Tail =
   | plies   // any number of `ply`
   | points  // a list of points, in which THRU may stand between two
   | points_then_reals
+  | loads        // any number of pairs of a factor and a load set
+  | constraints  // any number of constraint sets
 
 fn many(count: Size, slot: Slot) -> List<Slot> { List.filled(count, slot) }
 
@@ -123,11 +127,16 @@ pub table CardType | defines: Kind | slots: List<Slot>   | tail: Tail = :nothing
   mat8             | :material     | many(18, :number)
   spc              | :constraint   | restraints
   spc1             | :constraint   | [:number]           | :points
+  spcadd           | :constraint   | []                  | :constraints
   force            | :load         | point_load
   moment           | :load         | point_load
   grav             | :load         | many(1, :frame) + many(5, :number)
   pload4           | :load         | pressure
+  load             | :load         | [:number]           | :loads
 }
+
+// A combination makes a set out of other sets, which are its members.
+pub fn CardType.is_combination(self) -> Bool { @tail is :loads | :constraints }
 
 pub fn CardType.title(self) -> Text { @name.upper_ascii() }
 pub fn CardType.from_title(title: Str) -> CardType? { CardType.from_name(title.lower_ascii()) }

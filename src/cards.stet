@@ -28,6 +28,11 @@ pub fn Card.reference(self, at: Size) -> Id? {
   if @fields.get(at) is some(:reference(id)) { id } else { none }
 }
 
+// Of a combination, these are its members.
+pub fn Card.references(self) -> List<Id> {
+  @fields.filter_map(field => if field is :reference(id) { id } else { none })
+}
+
 // Returns the text of a field that isn't a reference. Those past the card's end are blank.
 pub fn Card.value(self, at: Size) -> Str {
   if at >= @fields.size { return "" }
@@ -61,7 +66,7 @@ pub fn number_at(raw: RawCard, at: Size) -> IdNumber {
 pub spec fn defines(raw: RawCard, id: Id) -> Bool { identify(raw) returns (_, own) and own == id }
 
 spec fn has_fixed_place(card_type: CardType, at: Int) -> Bool {
-  at < card_type.slots.size or card_type.tail is :nothing | :values | :plies
+  at < card_type.slots.size or card_type.tail is not :points | :points_then_reals
 }
 
 // A blank that's a reference has the card's own number.
@@ -108,6 +113,15 @@ pub fn parse(raw: RawCard, points: [IdNumber]) -> Card {
     :plies => for at in start..raw.fields.size {
       fields.push(parse_field(raw, at, card_types.ply[(at - start) % card_types.ply.size], id))
     }
+    // A factor at the very end still needs its set.
+    :loads => for at in fields.size + 1..raw.fields.size.round_up(2) {
+      fields.push(parse_field(raw, at, load_slot(raw, at), id))
+    }
+    :constraints => for at in start..raw.fields.size {
+      fields.push(
+        parse_field(raw, at, if raw.fields[at] == "" { :unused } else { :constraint }, id)
+      )
+    }
     :points => fields.append(parse_points(raw, start, raw.fields.size, points))
     :points_then_reals => {
       end = start + list_size(raw.fields[start..])
@@ -122,6 +136,13 @@ pub fn parse(raw: RawCard, points: [IdNumber]) -> Card {
 
   while fields.last() == Field.value("") { _ = fields.pop() }
   Card { card_type, id, fields, line: raw.line, comments: raw.comments }
+}
+
+// A LOAD's factors are in its even fields. A whole pair may be blank, as at the end of a short
+// line.
+fn load_slot(raw: RawCard, at: Size) -> Slot {
+  if at % 2 == 0 { return :number }
+  if field_at(raw, at - 1) == "" and field_at(raw, at) == "" { :unused } else { :load }
 }
 
 // A list ends at its last point. Blanks between that and a real say which field the real is in.
@@ -184,7 +205,7 @@ fn allows_value(slot: Slot, text: Str) -> Bool {
     :number => text.is_empty() or numbers.parse(text) is not none
     :any_value => text.is_empty() or numbers.parse(text) is not none or is_word(text)
     :unused => text.is_empty()
-    :point | :element | :property | :material => false
+    :point | :element | :property | :material | :load | :constraint => false
     :zero | :optional_point | :frame => is_absent
     :optional_material | :frame_or_flag => is_absent or text.to_int() == -1
     :orientation | :frame_or_angle => is_absent or is_real(text)

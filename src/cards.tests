@@ -81,6 +81,21 @@ test "pressures" {
   expect refusal("PLOAD4,1,,3.") == "PLOAD4: field 3 should be an element's number, but is blank"
 }
 
+test "combinations" {
+  expect show("LOAD,1,2,3,4,5,6,7,8\n,9,10") == "load 1,2,3,load 4,5,load 6,7,load 8,9,load 10"
+  expect show("LOAD,1,2.,3.,4\n,5.,6") == "load 1,2.,3.,load 4,,,,,5.,load 6"
+  expect show("SPCADD,1,2,,3") == "constraint 1,constraint 2,,constraint 3"
+}
+
+test "a combination's member has to be a set's number" {
+  member = each("0", "-1", "2.", "THRU")
+  expect refusal("SPCADD,1,2,{member},4")
+    .starts_with("SPCADD: field 4 should be a constraint set's")
+  expect refusal("LOAD,1,1.,1.,{member}").starts_with("LOAD: field 5 should be a load set's")
+  expect refusal("LOAD,1,1.,1.,2,1.{each("", ",,1.,3")}")
+    == "LOAD: field 7 should be a load set's number, but is blank"
+}
+
 test "a blank property is the one with the element's number" {
   expect show("CROD,9,,3,4") == "element 9,property 9,point 3,point 4"
 }

@@ -22,6 +22,19 @@ pub type Deck {
       and (first == at or card.id.kind is :load | :constraint)
   }
   claim has_own_points(@faces, @definitions)
+  claim has_sound_combinations(@cards)
+
+// A LOAD or an SPCADD has a member, has its set to itself, and is no combination's member.
+spec fn has_sound_combinations(all: [Card]) -> Bool {
+  every at, card in all {
+    if card.card_type is :load | :spcadd {
+      (any field in card.fields { field is :reference(_) }) and every other_at, other in all {
+        (other.id != card.id or other_at == at)
+          and not (other.card_type is :load | :spcadd and other.fields.has(:reference(card.id)))
+      }
+    }
+  }
+}
 
 spec fn has_own_points(declared: Map<Text, Set<Id>>, definitions: Map<Id, Size>) -> Bool {
   every _, face in declared {
@@ -93,6 +106,7 @@ pub fn parse(name: Str, file: [u8]) -> Deck {
   }
 
   add_faces(edit declared, listing.closing_comments, points, definitions)
+  check_combinations(parsed, definitions)
 
   Deck {
     name,
@@ -110,10 +124,36 @@ fn check_references(card: Card, definitions: Map<Id, Size>) {
 
   for field in card.fields {
     if field is :reference(id) and not definitions.has(id) {
-      message = "{card.card_type.title()} {card.id.number} refers to {id.describe()}, which this deck doesn't define"
-      fail Problem { line: card.line, message }
+      fail problem(card, "refers to {id.describe()}, which this deck doesn't define")
     }
   }
+}
+
+fn check_combinations(all: [Card], definitions: Map<Id, Size>) {
+  for at, card in all {
+    if not card.id.kind.is_set { continue }
+
+    first = all[definitions[card.id]]
+    is_combination = card.card_type.is_combination()
+    if definitions[card.id] != at and (is_combination or first.card_type.is_combination()) {
+      fail problem(
+        card,
+        "can't share its set with the {first.card_type.title()} on line {first.line}",
+      )
+    }
+
+    if not is_combination { continue }
+
+    members = card.references()
+    if members.is_empty() { fail problem(card, "has no member") }
+    if members.first_where(id => all[definitions[id]].card_type.is_combination()) is some(id) {
+      fail problem(card, "has {id.describe()} as a member, which is itself a combination")
+    }
+  }
+}
+
+fn problem(card: Card, what: Str) -> Problem {
+  Problem { line: card.line, message: "{card.card_type.title()} {card.id.number} {what}" }
 }
 
 // Several lines may add to one face.

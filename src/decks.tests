@@ -28,6 +28,29 @@ test "a reference to nothing is refused" {
   }
 }
 
+// The deck also has load sets 1 and 2, and constraint set 1.
+fn refusal(text: Str) -> Text {
+  _ = parse("legs", "{text}\nGRID,1\nFORCE,1,1\nGRAV,2\nSPC1,1,1,1\n") catch Problem(found) {
+    return "{found.line}: {found.message}"
+  }
+
+  "it was accepted"
+}
+
+test refusal {
+  "LOAD,5,1.,1.,1,1.,2\nSPCADD,5,1" => "it was accepted"
+  "SPCADD,2,1"                      => "it was accepted"
+  "LOAD,5"                          => "1: LOAD 5 has no member"
+  "LOAD,5,1."                       => "1: LOAD 5 has no member"
+  "SPCADD,5"                        => "1: SPCADD 5 has no member"
+  "SPCADD,5,2"                      => "1: SPCADD 5 refers to constraint set 2, which this deck doesn't define"
+  "LOAD,5,1.,1.,5"                  => "1: LOAD 5 has load set 5 as a member, which is itself a combination"
+  "SPCADD,5,1,6\nSPCADD,6,1"        => "1: SPCADD 5 has constraint set 6 as a member, which is itself a combination"
+  "LOAD,2,1.,1.,1"                  => "4: GRAV 2 can't share its set with the LOAD on line 1"
+  "SPC,5,1\nSPCADD,5,1"             => "2: SPCADD 5 can't share its set with the SPC on line 1"
+  "SPCADD,5,1\nSPCADD,5,1"          => "2: SPCADD 5 can't share its set with the SPCADD on line 1"
+}
+
 expect parse("legs", "$ nothing yet\n") fails Problem { line: 1, message: "there are no cards" }
 
 const points = "GRID,1\nGRID,2\nGRID,5\nGRID,9\n"

@@ -37,6 +37,12 @@ pub const layouts: List<(Text, Text)> = [
   ("PLOAD4", "load element r r r r point? point? frame? r r r w w"),
 ]
 
+// Each of these has a set to itself.
+const combinations: List<(Text, Text)> = [
+  ("LOAD", "load r" + " i load r load".repeat(2)),
+  ("SPCADD", "constraint" + " constraint _ constraint".repeat(3)),
+]
+
 pub data Thing { kind: Text, number: Int }
 pub type Cell = value(Text) | reference(Thing)
 
@@ -238,6 +244,14 @@ pub fn draw(edit rng: Rng) -> Team {
     // Only sets have more cards than numbers.
     at = cards.count(card => card.own.kind == kind) % numbers[kind].size
     var card = Card(name, kind, numbers[kind][at])
+    for word in words[1..] { card.draw_cells(edit rng, word, numbers) }
+    cards.push(card)
+  }
+
+  for (name, layout) in combinations {
+    words = layout.words().list()
+    free = [1, 2, 3, 4, 5].filter(number => not numbers[words[0]].has(number))
+    var card = Card(name, words[0], pick(edit rng, free))
     for word in words[1..] { card.draw_cells(edit rng, word, numbers) }
     cards.push(card)
   }
