@@ -18,26 +18,8 @@ spec fn are_seams_of(found: [Seam], models: [Deck], mates: [Mate], tolerance: F6
 
 spec fn all_links(found: [Seam]) -> [Link] { found.flat_map(seam => seam.links) }
 
-spec fn joins_each(joins: Map<Item, Item>, links: [Link]) -> Bool {
-  every link in links {
-    (left, right) = (link.left.item(), link.right.item())
-    (joins.get(left) else left) == (joins.get(right) else right)
-  }
-}
-
-// If no link leads out of a group of points, then no join does.
-spec fn follows_links(joins: Map<Item, Item>, links: [Link]) -> Bool {
-  every group: Set<Item> {
-    if is_closed(group, links) { stays_in(group, joins) }
-  }
-}
-
-spec fn is_closed(group: Set<Item>, links: [Link]) -> Bool {
-  every link in links { group.has(link.left.item()) == group.has(link.right.item()) }
-}
-
-spec fn stays_in(group: Set<Item>, joins: Map<Item, Item>) -> Bool {
-  every dropped, kept in joins { group.has(dropped) == group.has(kept) }
+spec fn pairs_of(links: [Link]) -> [Pair] {
+  links.map(link => Pair { left: link.left.item(), right: link.right.item() })
 }
 
 spec fn are_replaceable(joins: Map<Item, Item>, links: [Link], tolerance: F64) -> Bool {
@@ -67,13 +49,6 @@ spec fn is_replaceable(dropped: Point, kept: Point, tolerance: F64) -> Bool {
       a.matches(b, tolerance)
         and every at in 0..3 { geometry.degrees_between(before[at], after[at]) <= 1.0 }
     }
-}
-
-spec fn keeps_decks_apart(joins: Map<Item, Item>) -> Bool {
-  every a, a_kept in joins {
-    a.deck != a_kept.deck
-      and every b, b_kept in joins { a == b or a.deck != b.deck or a_kept != b_kept }
-  }
 }
 
 spec fn is_linked(links: [Link], item: Item) -> Bool {
