@@ -6,7 +6,7 @@ import ./numbering
 
 pub type Assembly {
   pub readonly decks: List<Deck>,
-  // Each point that's left out, with the point that takes its place.
+  // Each point or set that was joined to an earlier deck's, with the one that stands for it.
   pub readonly joins: Map<Item, Item>,
   numbers: Map<Item, Id>,
 }
@@ -21,22 +21,32 @@ pub type Assembly {
     decks.is_defined(@decks, item) and id.kind == item.id.kind and not @joins.has(item)
   }
 
-// Joins are between the decks' own points, and a point that takes another's place is still there.
+// Joins are between the decks' own points or sets, and one that stands for another isn't joined in
+// its turn.
 pub spec fn are_sound(joins: Map<Item, Item>, models: [Deck]) -> Bool {
   every dropped, kept in joins {
     decks.is_defined(models, dropped)
       and decks.is_defined(models, kept)
-      and dropped.id.kind is :point
-      and kept.id.kind is :point
+      and dropped.id.kind is :point | :load | :constraint
+      and kept.id.kind == dropped.id.kind
       and not joins.has(kept)
   }
 }
 
-pub fn Assembly.new(take models: List<Deck>, take joins: Map<Item, Item>) -> Assembly {
-  proved require are_sound(joins, models)
+pub fn Assembly.new(
+  take models: List<Deck>,
+  take point_joins: Map<Item, Item>,
+  set_joins: Map<Item, Item> = Map(),
+) -> Assembly {
+  proved require are_sound(point_joins, models) and are_sound(set_joins, models)
+  proved require every point, _ in point_joins { point.id.kind is :point }
+  proved require every set, _ in set_joins { set.id.kind.is_set }
   claim if succeeds {
-    identical(result.joins, old joins) and identical(result.decks, old models)
+    result.has_joins(old point_joins, set_joins) and identical(result.decks, old models)
   }
+
+  var joins = point_joins
+  for set, kept in set_joins { joins[set] = kept }
 
   var items = List<Item>()
   for index, deck in models {
@@ -60,6 +70,12 @@ pub fn Assembly.new(take models: List<Deck>, take joins: Map<Item, Item>) -> Ass
 
   numbers = numbering.assign(items, joins)
   Assembly { decks: models, joins, numbers }
+}
+
+pub spec fn Assembly.has_joins(self, points: Map<Item, Item>, sets: Map<Item, Item>) -> Bool {
+  every item: Item {
+    @joins.get(item) == if item.id.kind.is_set { sets.get(item) } else { points.get(item) }
+  }
 }
 
 // Returns what stands for `item` in the joined deck, which is itself unless it was joined.
@@ -86,7 +102,7 @@ pub proof fn numbers_tell_things_apart(assembly: Assembly, a: Item, b: Item) {
 // Returns a card of the deck at `deck` as it's to be written, or none if it's left out.
 pub fn Assembly.renumber(self, deck: Size, card: Card) -> Card? {
   proved require deck < @decks.size and @decks[deck].cards.has(card)
-  claim (result is none) == @joins.has(Item { deck, id: card.id })
+  claim (result is none) == (card.id.kind is :point and @joins.has(Item { deck, id: card.id }))
 
   // A reference gets the number that its target's own card gets, and values don't change.
   claim if result is some(new) {
@@ -102,7 +118,7 @@ pub fn Assembly.renumber(self, deck: Size, card: Card) -> Card? {
   }
 
   own = Item { deck, id: card.id }
-  if @joins.has(own) { return none }
+  if card.id.kind is :point and @joins.has(own) { return none }
 
   var new = Card { ..card, id: @new_id(own) }
   for edit field in new.fields {

@@ -46,7 +46,7 @@ pub fn Card.components(self, at: Size) -> List<u8> {
 }
 
 fn parse_number(text: Str) -> IdNumber? { IdNumber.of(try text.to_int()) }
-fn parse_id(kind: Kind, text: Str) -> Id? { Id { kind, number: try parse_number(text) } }
+pub fn parse_id(kind: Kind, text: Str) -> Id? { Id { kind, number: try parse_number(text) } }
 
 // Returns a card's type and the identifier that it defines.
 pub fn identify(raw: RawCard) -> (CardType, Id) {

@@ -57,6 +57,11 @@ pub fn Deck.card(self, id: Id) -> read Card {
   @cards[@definitions.get(id) else panic("a deck defines all that it refers to")]
 }
 
+// Names something as its own team knows it.
+pub fn label(models: [Deck], item: Item) -> Text {
+  "{item.id.describe()} of {models[item.deck].name}"
+}
+
 pub fn parse(name: Str, file: [u8]) -> Deck {
   // The deck has a card for each one in the file, in order, once ranges of pressures are expanded.
   claim if succeeds {

@@ -133,9 +133,7 @@ fn check_replaceable(models: [Deck], dropped: End, kept: End, tolerance: F64) {
     return
   }
 
-  fail Refusal {
-    message: "{dropped.label(models)} can't be joined to {kept.label(models)}: {reason}",
-  }
+  fail seams.cannot_join(models, dropped.item(), kept.item(), reason)
 }
 
 const max_turn_degrees = 1.0

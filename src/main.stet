@@ -1,18 +1,21 @@
 // deckjoin DECK... --out FILE --map FILE [--mate DECK:FACE=DECK:FACE]... [--tolerance DISTANCE]
+//   [--load DECK:SET=DECK:SET]... [--constraint DECK:SET=DECK:SET]...
 import cli
 import file_changes
 import io
 import system
 import ./assemblies { Assembly }
+import ./chains { Pair }
 import ./decks { Deck }
-import ./ids { Id, Item }
+import ./ids { Id, Item, Kind }
 import ./joining
-import ./mates { BadMate }
+import ./mates { BadOption }
 import ./names
 import ./numbering { OutOfNumbers }
 import ./output
 import ./reading { Problem }
 import ./seams { Mate, Refusal, Seam, Side }
+import ./sets
 
 // Joins bulk data decks into one, renumbering only the identifiers that collide. A deck is named
 // after its file, and declares a face with a comment such as `$FACE top 1 2 10 THRU 20`.
@@ -22,6 +25,8 @@ data Options {
   map: cli.File,  // where to write the renumbering map, as CSV
   mates: List<Text>,  // two faces whose points to join, as DECK:FACE=DECK:FACE
   tolerance: Tolerance = 0.0001,  // how far apart coincident points may be, in the decks' units
+  loads: List<Text>,  // two load sets to make one, as DECK:SET=DECK:SET
+  constraints: List<Text>,  // two constraint sets to make one, as DECK:SET=DECK:SET
 }
 
 type DeckFiles = List<cli.File> where it.size > 0
@@ -32,7 +37,9 @@ Options is cli.Cli {
   out as "-o --out FILE",
   map as "-m --map FILE",
   mates as "--mate MATE",
-  tolerance as "-t --tolerance N"
+  tolerance as "-t --tolerance N",
+  loads as "--load SETS",
+  constraints as "--constraint SETS"
 }
 
 table Cause     | exit_code: u8 {
@@ -96,8 +103,19 @@ fn parse_mates(models: [Deck], texts: [Text]) -> List<Mate> {
     result.size == texts.size and every at, mate in result { mates.names(texts[at], mate, models) }
   }
 
-  texts.map(text => mates.parse(models, text) catch BadMate(bad) {
+  texts.map(text => mates.parse(models, text) catch BadOption(bad) {
     fail bad_arguments("--mate {text}: {bad.message}")
+  })
+}
+
+fn parse_sets(models: [Deck], kind: Kind, texts: [Text]) -> List<Pair> {
+  claim if succeeds {
+    result.size == texts.size
+      and every at, pair in result { mates.names_sets(texts[at], kind, pair, models) }
+  }
+
+  texts.map(text => mates.parse_sets(models, kind, text) catch BadOption(bad) {
+    fail bad_arguments("--{kind.name} {text}: {bad.message}")
   })
 }
 
@@ -134,12 +152,17 @@ fn check_both_saved(out: Path, map: Path) {
 }
 
 fn run(options: Options) {
-  // What's saved is the decks that were read, joined by the mates and the tolerance that were
-  // given.
+  // What's saved is the decks that were read, joined by the mates, the tolerance and the pairs of
+  // sets that were given.
   claim before save(saved, _, _) {
     any joining.join(models, declared, tolerance) returned joined {
       identical(saved.decks, models)
-        and identical(saved.joins, joined.joins)
+        and (any sets.join(_, pairs) returned set_joins {
+          saved.has_joins(joined.joins, set_joins)
+            and parse_sets(models, :load, options.loads) returns loads
+            and parse_sets(models, :constraint, options.constraints) returns constraints
+            and pairs == loads + constraints
+        })
         and identical(tolerance, options.tolerance)
         and (any read_decks(_) returned read { identical(read, models) })
         and any parse_mates(_, texts) returned parsed {
@@ -150,6 +173,7 @@ fn run(options: Options) {
 
   // Nothing is refused once saving has begun.
   claim if fails Failure(failure) and failure.cause is not :unwritable { save never called }
+  claim if fails Refusal(_) { save never called }
   claim if succeeds { save returned _ }
 
   out = options.out.path()
@@ -162,11 +186,11 @@ fn run(options: Options) {
   }
 
   declared = parse_mates(models, options.mates)
-  joined = joining.join(models, declared, options.tolerance) catch Refusal(refusal) {
-    fail Failure { cause: :refused, message: refusal.message }
-  }
-
-  assembly = Assembly.new(models, joined.joins) catch OutOfNumbers(e) {
+  pairs =
+    parse_sets(models, :load, options.loads) + parse_sets(models, :constraint, options.constraints)
+  joined = joining.join(models, declared, options.tolerance)
+  set_joins = sets.join(models, pairs)
+  assembly = Assembly.new(models, joined.joins, set_joins) catch OutOfNumbers(e) {
     fail Failure { cause: :refused, message: "every {e.kind.noun} number is in use" }
   }
 
@@ -224,7 +248,12 @@ fn tell(message: Str) { Log.line("deckjoin: {system.unquoted_line(message)}") }
 
 fn main() -> u8 {
   options = cli.read<Options>("deckjoin") catch e { return cli.report(e) }
-  run(options) catch failure {
+  run(options) catch e {
+    failure = match e {
+      Failure(found) => found
+      Refusal(refusal) => Failure { cause: :refused, message: refusal.message }
+    }
+
     return io.report(failure.cause.exit_code, "deckjoin: {system.unquoted_line(failure.message)}")
   }
 

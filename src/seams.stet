@@ -12,6 +12,12 @@ pub data Mate { left: Side, right: Side }
 
 pub data Refusal { message: Text }
 
+pub fn cannot_join(models: [Deck], a: Item, b: Item, reason: Str) -> Refusal {
+  Refusal {
+    message: "{decks.label(models, a)} can't be joined to {decks.label(models, b)}: {reason}",
+  }
+}
+
 // One of a face's points.
 pub data End { deck: Size, point: Point }
 pub data Link { left: End, right: End }
@@ -20,7 +26,7 @@ pub data Seam { mate: Mate, links: List<Link>, left_over: List<Id>, right_over: 
 
 pub fn Side.label(self, models: [Deck]) -> Text { "{models[@deck].name}:{@face}" }
 pub fn End.item(self) -> Item { Item { deck: @deck, id: @point.id } }
-pub fn End.label(self, models: [Deck]) -> Text { "{@point.id.describe()} of {models[@deck].name}" }
+pub fn End.label(self, models: [Deck]) -> Text { decks.label(models, @item()) }
 pub fn gap(a: End, b: End) -> F64 { geometry.distance(a.point.position, b.point.position) }
 
 pub spec fn is_on(models: [Deck], side: Side, item: Item) -> Bool {

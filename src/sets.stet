@@ -1,0 +1,64 @@
+// Joins the load sets and the constraint sets that the options pair.
+import ./chains { Collapsed, Pair }
+import ./decks { Deck }
+import ./ids { Item }
+import ./seams { Refusal }
+
+// Returns each set that gives up its number, with the set whose number it takes.
+pub fn join(models: [Deck], pairs: [Pair]) -> Map<Item, Item> {
+  proved require every pair in pairs { are_sets_of_one_kind(models, pair.left, pair.right) }
+
+  // The two sets of each pair become one, and no others do unless a chain of pairs links them.
+  claim if succeeds {
+    chains.joins_each(result, pairs) and chains.follows_pairs(result, pairs)
+  }
+
+  // No two sets of one deck become one.
+  claim if succeeds { chains.keeps_decks_apart(result) }
+
+  // The earliest deck's set stands for the others, and none of them is a combination.
+  claim if succeeds {
+    every joined, kept in result {
+      are_sets_of_one_kind(models, joined, kept)
+        and kept.deck < joined.deck
+        and not result.has(kept)
+        and not is_combination(models, joined)
+        and not is_combination(models, kept)
+    }
+  }
+
+  chains.merge(pairs, (joined, kept) => check_plain(models, joined, kept)) catch Collapsed(both) {
+    names = "{both.a.id.describe()} and {decks.label(models, both.b)}"
+    fail Refusal {
+      message: "a chain of --{both.a.id.kind.name} options would make one set of {names}",
+    }
+  }
+}
+
+fn check_plain(models: [Deck], joined: Item, kept: Item) {
+  for set in [joined, kept] {
+    card_type = models[set.deck].card(set.id).card_type
+    if card_type.is_combination() {
+      culprit = "{card_type.title()} {set.id.number} of {models[set.deck].name}"
+      fail seams.cannot_join(
+        models,
+        joined,
+        kept,
+        "{culprit} is a combination, so join its members",
+      )
+    }
+  }
+}
+
+pub spec fn are_sets_of_one_kind(models: [Deck], a: Item, b: Item) -> Bool {
+  decks.is_defined(models, a)
+    and decks.is_defined(models, b)
+    and a.id.kind is :load | :constraint
+    and a.id.kind == b.id.kind
+}
+
+spec fn is_combination(models: [Deck], set: Item) -> Bool {
+  set.deck < models.size and any card in models[set.deck].cards {
+    card.id == set.id and card.card_type is :load | :spcadd
+  }
+}
