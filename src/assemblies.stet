@@ -1,6 +1,7 @@
 // Several decks as one model, in which everything has its final number.
 import ./cards { Card, Field }
 import ./decks { Deck }
+import ./gravity
 import ./ids { Id, Item }
 import ./numbering
 
@@ -9,10 +10,15 @@ pub type Assembly {
   // Each point or set that was joined to an earlier deck's, with the one that stands for it.
   pub readonly joins: Map<Item, Item>,
   numbers: Map<Item, Id>,
+  // The sets whose GRAV cards are left out.
+  repeated_gravity: Set<Item>,
 }
   claim numbering.is_one_to_one(@numbers)
   claim numbering.changes_only_collisions(@numbers)
   claim are_sound(@joins, @decks)
+  claim every set: Item {
+    @repeated_gravity.has(set) == gravity.is_repeat(@decks, @joins, set)
+  }
   // Every identifier of every deck has a number, which is of its own kind.
   claim every item: Item {
     if decks.is_defined(@decks, item) { @numbers.has(@joins.get(item) else item) }
@@ -69,7 +75,8 @@ pub fn Assembly.new(
   }
 
   numbers = numbering.assign(items, joins)
-  Assembly { decks: models, joins, numbers }
+  repeated_gravity = Set.of(gravity.find_repeats(models, joins).keys())
+  Assembly { decks: models, joins, numbers, repeated_gravity }
 }
 
 pub spec fn Assembly.has_joins(self, points: Map<Item, Item>, sets: Map<Item, Item>) -> Bool {
@@ -102,7 +109,14 @@ pub proof fn numbers_tell_things_apart(assembly: Assembly, a: Item, b: Item) {
 // Returns a card of the deck at `deck` as it's to be written, or none if it's left out.
 pub fn Assembly.renumber(self, deck: Size, card: Card) -> Card? {
   proved require deck < @decks.size and @decks[deck].cards.has(card)
-  claim (result is none) == (card.id.kind is :point and @joins.has(Item { deck, id: card.id }))
+
+  // All that's left out is a joined point, and a GRAV whose set has one from an earlier deck.
+  claim (result is none)
+    == if card.card_type is :grav {
+      gravity.is_repeat(@decks, @joins, Item { deck, id: card.id })
+    } else {
+      card.id.kind is :point and @joins.has(Item { deck, id: card.id })
+    }
 
   // A reference gets the number that its target's own card gets, and values don't change.
   claim if result is some(new) {
@@ -118,7 +132,13 @@ pub fn Assembly.renumber(self, deck: Size, card: Card) -> Card? {
   }
 
   own = Item { deck, id: card.id }
-  if card.id.kind is :point and @joins.has(own) { return none }
+  is_left_out = if card.card_type is :grav {
+    @repeated_gravity.has(own)
+  } else {
+    card.id.kind is :point and @joins.has(own)
+  }
+
+  if is_left_out { return none }
 
   var new = Card { ..card, id: @new_id(own) }
   for edit field in new.fields {
@@ -126,4 +146,16 @@ pub fn Assembly.renumber(self, deck: Size, card: Card) -> Card? {
   }
 
   new
+}
+
+// No set of the joined deck has GRAV cards from two decks.
+pub proof fn gravity_counts_once(assembly: Assembly, a_deck: Size, a: Card, b_deck: Size, b: Card) {
+  require a_deck < assembly.decks.size and assembly.decks[a_deck].cards.has(a)
+  require b_deck < assembly.decks.size and assembly.decks[b_deck].cards.has(b)
+  require a.card_type is :grav, b.card_type is :grav
+
+  claim if assembly.renumber(a_deck, a) is some(new_a)
+      and assembly.renumber(b_deck, b) is some(new_b) {
+    new_a.id != new_b.id or a_deck == b_deck
+  }
 }

@@ -43,6 +43,9 @@ const on_axis_radius = 1e-9
 
 pub fn distance(a: Vector, b: Vector) -> F64 { (a - b).length() }
 
+// Unlike `length`, this holds for parts whose squares are too large or too small for a float.
+pub fn magnitude(vector: Vector) -> F64 { vector.x.hypot(vector.y).hypot(vector.z) }
+
 pub fn degrees_between(a: Vector, b: Vector) -> F64 {
   a.cross(b).length().atan2(a.dot(b)).to_degrees()
 }
@@ -108,11 +111,14 @@ fn Frame.to_basic(self, local: Vector) -> Vector {
   @origin + @x.scale(along.x) + @y.scale(along.y) + @z.scale(along.z)
 }
 
-// Where things are among a card's fields. GRID and CORD2 cards start alike.
+// Where things are among a card's fields. GRID and CORD2 cards start alike, and a GRAV also has
+// its system first.
 const frame_field = 0
 const coordinates_field = 1
 const displacement_field = 4
 const fixed_field = 5
+const acceleration_field = 1
+const direction_field = 2
 
 pub fn locate(deck: Deck, point_ids: [Id]) -> List<Point> {
   claim if succeeds {
@@ -139,6 +145,26 @@ fn locate_one(deck: Deck, id: Id, edit known: Map<Id, Frame>) -> Point {
   displacement: Frame? = if is_fluid { none } else { resolve(deck, system, edit known) }
 
   Point { id, position, displacement, fixed: card.components(fixed_field) }
+}
+
+// Returns the sum of a load set's GRAV cards, in basic coordinates.
+pub fn gravity(deck: Deck, set: Id) -> Vector {
+  var known = Map<Id, Frame>(), sum: Vector = Vec3.zero()
+  for card in deck.cards {
+    if card.card_type is not :grav or card.id != set { continue }
+
+    system = card.reference(frame_field)
+    frame = resolve(deck, system, edit known)
+    if system is some(id) and frame.shape is not :rectangular {
+      fail Problem { line: card.line, message: "{id.describe()} is {frame.shape.name}" }
+    }
+
+    local = vector_at(card, direction_field).scale(coordinate(card, acceleration_field))
+    sum = sum + frame.x.scale(local.x) + frame.y.scale(local.y) + frame.z.scale(local.z)
+    if not magnitude(sum).is_finite() { fail too_large(card) }
+  }
+
+  sum
 }
 
 // Each system is defined in another, so this follows them down to one that's known, and back up.
@@ -187,15 +213,17 @@ fn frame_from(card: Card, parent: Frame) -> Frame {
 }
 
 fn position_at(card: Card, first: Size, frame: Frame) -> Vector {
-  local = Vec3 {
+  position = frame.to_basic(vector_at(card, first))
+  if not position.is_finite() { fail too_large(card) }
+  position
+}
+
+fn vector_at(card: Card, first: Size) -> Vector {
+  Vec3 {
     x: coordinate(card, first),
     y: coordinate(card, first + 1),
     z: coordinate(card, first + 2),
   }
-
-  position = frame.to_basic(local)
-  if not position.is_finite() { fail too_large(card) }
-  position
 }
 
 fn coordinate(card: Card, at: Size) -> F64 {

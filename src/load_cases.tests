@@ -149,3 +149,108 @@ test "a chain can't bring two sets of one deck together" with scenarios {
   expect run(models, "--load a:1=b:1 --load b:1=c:1 --load c:1=a:2") == stopped(1, "{message} of a")
   expect run(models, "--load a:1=b:1 --load a:1=b:2") == stopped(1, "{message} of b")
 }
+
+const on_face = "$FACE f 1\n{origin}"
+
+// Its z is along basic x, and its x along basic z.
+const turned = "CORD2R,5,,0.,0.,0.,1.,0.,0.\n,0.,0.,1.\n"
+
+fn lunar(set: Int) -> Text { "GRAV,{set},,1.62,0.,0.,-1.\n" }
+
+test "a joined case has all its loads and supports, and gravity once" with scenarios {
+  ended = run(
+    [
+      "{on_face}{lunar(2)}{force(2)}SPC1,1,123,1\nSPC,1,1,5,.001\n",
+      "{on_face}{turned}$ lunar gravity\nGRAV,7,5,.81,-2.,0.,0.\n{force(7)}"
+        + "LOAD,9,1.,1.5,7\nSPC,1,1,34\nSPC,1,1,5,1.-3\n",
+    ],
+    "--mate a:f=b:f --load b:7=a:2 --constraint a:1=b:1",
+  )
+  expect ended.exit_code == 0
+  expect ended.deck == """
+    BEGIN BULK
+    $
+    $ ---- a ----
+    GRID    1               0.      0.      0.
+    GRAV    2               1.62    0.      0.      -1.
+    FORCE   2       1               10.     1.      0.      0.
+    SPC1    1       123     1
+    SPC     1       1       5       .001
+    $FACE a:f 1
+    $
+    $ ---- b ----
+    CORD2R  5               0.      0.      0.      1.      0.      0.
+    +       0.      0.      1.
+    $ lunar gravity
+    FORCE   2       1               10.     1.      0.      0.
+    LOAD    9       1.      1.5     2
+    SPC     1       1       34
+    SPC     1       1       5       1.-3
+    $FACE b:f 1
+    ENDDATA
+
+    """
+}
+
+test "gravity comes from the earliest deck that has any, and the others have to agree"
+    with scenarios {
+  options = "--load a:1=b:1 --load a:1=c:1"
+  halves = "GRAV,1,,.81,0.,0.,-1.\n".repeat(2)
+  ended = run(["{origin}{force(1)}", halves, lunar(1)], options)
+  expect ended.deck.count("GRAV") == 2 and ended.deck.count(" .81 ") == 2
+
+  sideways = "{origin}GRAV,1,,1.62,0.,-1.,0.\n"
+  expect run(["{origin}{force(1)}", "{origin}{lunar(1)}", sideways], options) == stopped(
+    1,
+    "load set 1 of c can't be joined to load set 1 of b: their GRAV cards come to (0, -1.62, 0) and (0, 0, -1.62) in basic coordinates",
+  )
+}
+
+test "gravity may differ by 0.0001 of the kept one's length, at any scale" with scenarios {
+  scale = each("1.", "9810.", "1.+200", "1.-200")
+  (direction, exit_code) = each(("3.,4.,.00049", 0), ("3.,4.,.00051", 1), ("-3.,-4.", 1))
+  expect run(["GRAV,1,,{scale},3.,4.", "GRAV,1,,{scale},{direction}"], "--load a:1=b:1").exit_code
+    == exit_code
+}
+
+test "each gravity is compared with the kept one, and not with its neighbor" with scenarios {
+  models = ["1.", "1.00008", "1.00016"].map(scale => "GRAV,1,,{scale},1.")
+  expect run(models, "--load a:1=b:1 --load b:1=c:1").messages
+    .starts_with("load set 1 of c can't be joined to load set 1 of a: their GRAV")
+}
+
+test "a GRAV of zero is still a GRAV" with scenarios {
+  expect run(["GRAV,1", "GRAV,1,,0.,1."], "--load a:1=b:1").deck.count("GRAV") == 1
+  expect run(["GRAV,1", lunar(1)], "--load a:1=b:1").exit_code == 1
+}
+
+test "a rectangular system's origin doesn't matter, nor what it's defined in" with scenarios {
+  systems = "CORD2R,8,7,2.,90.,0.,2.,90.,1.\n,3.,90.,0.\nCORD2C,7,,0.,0.,0.,0.,0.,1.\n,1.\n"
+  expect run(["GRAV,1,,2.,0.,1.", "{systems}GRAV,1,8,2.,1."], "--load a:1=b:1").exit_code == 0
+}
+
+test "a GRAV that can't be worked out is only refused if it has to be compared" with scenarios {
+  (system, scale, reason) = each(
+    (turned.replace("2R", "2C"), "1.62", "line 1: coordinate system 5 is cylindrical"),
+    (turned.replace("2R", "2S"), "1.62", "line 1: coordinate system 5 is spherical"),
+    (copy "CORD2R,5,5", "1.62", "line 2: coordinate system 5 is defined in terms of itself"),
+    (copy turned, "1.+999", "line 1: load set 1 has a coordinate that's too large"),
+  )
+  odd = "GRAV,1,5,{scale},-1.\n{system}"
+  expect run([odd, "{origin}{force(1)}{lunar(2)}"], "--load a:1=b:1").exit_code == 0
+  expect run([odd, lunar(1)], "--load a:1=b:1")
+    == stopped(1, "the GRAV cards in load set 1 of a can't be compared: {reason}")
+  expect run([lunar(1), odd], "--load a:1=b:1")
+    == stopped(1, "the GRAV cards in load set 1 of b can't be compared: {reason}")
+}
+
+test "a LOAD may gain its first GRAV, but not another" with scenarios {
+  other = "{origin}{lunar(2)}{force(2)}"
+  load = "{origin}{force(2)}LOAD,10,1.,1.,1,1.,2\n"
+  expect run(["{load}{force(1)}", other], "--load a:2=b:2").exit_code == 0
+  expect run(["{load}{lunar(1)}", other], "--load a:1=b:2").exit_code == 0
+  expect run(["{load}{lunar(1)}", other], "--load a:2=b:2") == stopped(
+    1,
+    "load set 2 of a can't be joined to load set 2 of b: LOAD 10 of a already reaches a GRAV, and would gain another",
+  )
+}

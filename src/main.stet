@@ -7,6 +7,7 @@ import system
 import ./assemblies { Assembly }
 import ./chains { Pair }
 import ./decks { Deck }
+import ./gravity
 import ./ids { Id, Item, Kind }
 import ./joining
 import ./mates { BadOption }
@@ -159,6 +160,8 @@ fn run(options: Options) {
       identical(saved.decks, models)
         and (any sets.join(_, pairs) returned set_joins {
           saved.has_joins(joined.joins, set_joins)
+            and gravity.repeats_agree(models, set_joins)
+            and gravity.no_load_gains_more(models, set_joins)
             and parse_sets(models, :load, options.loads) returns loads
             and parse_sets(models, :constraint, options.constraints) returns constraints
             and pairs == loads + constraints
@@ -190,6 +193,7 @@ fn run(options: Options) {
     parse_sets(models, :load, options.loads) + parse_sets(models, :constraint, options.constraints)
   joined = joining.join(models, declared, options.tolerance)
   set_joins = sets.join(models, pairs)
+  gravity.check(models, set_joins)
   assembly = Assembly.new(models, joined.joins, set_joins) catch OutOfNumbers(e) {
     fail Failure { cause: :refused, message: "every {e.kind.noun} number is in use" }
   }

@@ -9,7 +9,7 @@ import ./reading { Comment }
 import ./writing
 
 pub fn joined_deck(assembly: Assembly) -> List<u8> {
-  // Every card is written, renumbered, unless it's a point that was joined to another.
+  // Every card is written, renumbered, unless it's a joined point or a repeated GRAV.
   claim every index, deck in assembly.decks { has_cards(result, assembly, index, deck.cards.size) }
 
   var file = copy "BEGIN BULK\n".bytes

@@ -1,0 +1,160 @@
+// Gravity acts on the whole model, so a joined set takes it from just one deck.
+import printf
+import ./cards { Card, Field }
+import ./decks { Deck }
+import ./geometry { Vector }
+import ./ids { Id, Item }
+import ./reading { Problem }
+import ./seams { Refusal }
+
+// As a share of the kept gravity's length.
+const max_difference = 0.0001
+
+// Returns each set whose GRAV cards are left out, with the set whose cards stand for them.
+pub fn find_repeats(models: [Deck], joins: Map<Item, Item>) -> Map<Item, Item> {
+  claim every set: Item { result.has(set) == is_repeat(models, joins, set) }
+  claim every set, kept in result { precedes(models, joins, kept, set) and not result.has(kept) }
+
+  sources = find_sources(models, joins)
+  var repeats = Map<Item, Item>()
+  for set in sets_with_gravity(models) {
+    source = sources[joins.get(set) else set]
+    if source.deck < set.deck { repeats[set] = source }
+  }
+
+  repeats
+}
+
+// Returns each set of the joined deck that has gravity, with the part that it gets it from.
+fn find_sources(models: [Deck], joins: Map<Item, Item>) -> Map<Item, Item> {
+  claim are_sources(result, models, joins)
+
+  var sources = Map<Item, Item>()
+  for set in sets_with_gravity(models) { _ = sources.get_or_insert(joins.get(set) else set, set) }
+  sources
+}
+
+fn sets_with_gravity(models: [Deck]) -> List<Item> {
+  claim every set: Item { result.has(set) == has_gravity(models, set) }
+  claim every at, set in result {
+    every earlier in result[..at] { earlier.deck <= set.deck }
+  }
+
+  var found = List<Item>()
+  for deck, model in models {
+    for card in model.cards {
+      if card.card_type is :grav { found.push(Item { deck, id: card.id }) }
+    }
+  }
+
+  found
+}
+
+pub fn check(models: [Deck], joins: Map<Item, Item>) {
+  claim succeeds == (repeats_agree(models, joins) and no_load_gains_more(models, joins))
+
+  for set, kept in find_repeats(models, joins) { check_agrees(models, set, kept) }
+  check_loads(models, joins)
+}
+
+fn check_agrees(models: [Deck], set: Item, kept: Item) {
+  claim succeeds == agrees(models, set, kept)
+
+  (wanted, found) = (total(models, kept), total(models, set))
+  if not (geometry.magnitude(found - wanted) <= max_difference * geometry.magnitude(wanted)) {
+    reason = "their GRAV cards come to {show(found)} and {show(wanted)} in basic coordinates"
+    fail seams.cannot_join(models, set, kept, reason)
+  }
+}
+
+fn total(models: [Deck], set: Item) -> Vector {
+  geometry.gravity(models[set.deck], set.id) catch Problem(problem) {
+    reason = "line {problem.line}: {problem.message}"
+    fail Refusal {
+      message: "the GRAV cards in {decks.label(models, set)} can't be compared: {reason}",
+    }
+  }
+}
+
+fn show(vector: Vector) -> Text {
+  "({[vector.x, vector.y, vector.z].map(part => printf.format_double(part, 'g', 7)).join(", ")})"
+}
+
+fn check_loads(models: [Deck], joins: Map<Item, Item>) {
+  claim succeeds == no_load_gains_more(models, joins)
+
+  own = Set.of(sets_with_gravity(models))
+  sources = find_sources(models, joins)
+  for deck, model in models {
+    for card in model.cards {
+      if card.card_type is not :load { continue }
+
+      members = card.references().map(id => Item { deck, id })
+      if not members.any(member => own.has(member)) { continue }
+      for member in members {
+        if not own.has(member) and sources.get(joins.get(member) else member) is some(source) {
+          reason =
+            "LOAD {card.id.number} of {model.name} already reaches a GRAV, and would gain another"
+          fail seams.cannot_join(models, member, source, reason)
+        }
+      }
+    }
+  }
+}
+
+pub spec fn has_gravity(models: [Deck], set: Item) -> Bool {
+  set.deck < models.size
+    and any card in models[set.deck].cards { card.card_type is :grav and card.id == set.id }
+}
+
+spec fn are_sources(sources: Map<Item, Item>, models: [Deck], joins: Map<Item, Item>) -> Bool {
+  (every kept, source in sources {
+    has_gravity(models, source) and (joins.get(source) else source) == kept
+  })
+    and every set: Item {
+      if has_gravity(models, set) {
+        sources.get(joins.get(set) else set) is some(source) and source.deck <= set.deck
+      }
+    }
+}
+
+// `earlier` has gravity, is from a deck before that of `set`, and becomes one set with it.
+spec fn precedes(models: [Deck], joins: Map<Item, Item>, earlier: Item, set: Item) -> Bool {
+  has_gravity(models, earlier)
+    and earlier.deck < set.deck
+    and (joins.get(earlier) else earlier) == (joins.get(set) else set)
+}
+
+pub spec fn is_repeat(models: [Deck], joins: Map<Item, Item>, set: Item) -> Bool {
+  has_gravity(models, set) and any earlier: Item { precedes(models, joins, earlier, set) }
+}
+
+// Each gravity that's left out is as good as the one that's written in its place.
+pub spec fn repeats_agree(models: [Deck], joins: Map<Item, Item>) -> Bool {
+  every set, kept in find_repeats(models, joins) { agrees(models, set, kept) }
+}
+
+spec fn agrees(models: [Deck], set: Item, kept: Item) -> Bool {
+  total(models, set) returns found
+    and total(models, kept) returns wanted
+    and geometry.magnitude(found - wanted) <= 0.0001 * geometry.magnitude(wanted)
+}
+
+pub spec fn no_load_gains_more(models: [Deck], joins: Map<Item, Item>) -> Bool {
+  every deck, model in models {
+    every card in model.cards { not gains_more(models, joins, deck, card) }
+  }
+}
+
+// One of a LOAD's members has gravity, and one that has none becomes one set with a set that has.
+spec fn gains_more(models: [Deck], joins: Map<Item, Item>, deck: Size, card: Card) -> Bool {
+  card.card_type is :load and any had: Id, bare: Id, source: Item {
+    member = Item { deck, id: bare }
+    card.fields.has(Field.reference(had))
+      and card.fields.has(Field.reference(bare))
+      and has_gravity(models, Item { deck, id: had })
+      and not has_gravity(models, member)
+      and has_gravity(models, source)
+      and (joins.get(source) else source) == (joins.get(member) else member)
+  }
+}
