@@ -79,6 +79,9 @@ pub fn merge<E>(pairs: [Pair], check: fn(Item, Item) fails E) -> Map<Item, Item>
   joins
 }
 
+// Returns all that's joined, whether it gives way or stands for others.
+pub fn all_joined(joins: Map<Item, Item>) -> Set<Item> { Set.of(joins.keys() + joins.values()) }
+
 spec fn leads_to_earlier_decks(parents: Map<Item, Item>) -> Bool {
   every child, parent in parents { parent.deck < child.deck }
 }

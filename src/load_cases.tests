@@ -254,3 +254,39 @@ test "a LOAD may gain its first GRAV, but not another" with scenarios {
     "load set 2 of a can't be joined to load set 2 of b: LOAD 10 of a already reaches a GRAV, and would gain another",
   )
 }
+
+const supported = "--mate a:f=b:f --constraint a:1=b:4"
+
+test "two decks can't hold a joined point at different values in one set" with scenarios {
+  models: List<Text> = ["{on_face}SPC1,1,123,1\n", "{on_face}SPC,4,1,3,.002\nSPC,5,1,4\n"]
+  expect run(models, supported) == stopped(
+    1,
+    "point 1 of b can't be joined to point 1 of a: component 3 has the SPC value .002 in constraint set 4 of b, but 0. in constraint set 1 of a",
+  )
+
+  options = each("--mate a:f=b:f", "--constraint a:1=b:4", "--mate a:f=b:f --constraint a:1=b:5")
+  expect run(models, options).exit_code == 0
+}
+
+test "a support's values are compared as numbers, to the last digit" with scenarios {
+  (a, b, exit_code) = each(
+    ("", "-0.", 0),
+    ("0", "0.+5", 0),
+    ("10", ".1D2", 0),
+    ("-.001", "-1.00-3", 0),
+    ("-.001", ".001", 1),
+    ("", "1.-999", 1),
+    (".1", ".10000000000000000001", 1),
+  )
+  expect run(
+    ["{on_face}SPC,1,1,3,{a}", "{on_face}GRID,2\nSPC,4,2,3,7.,1,35,{b}"],
+    supported,
+  ).exit_code == exit_code
+}
+
+test "a deck's own two values are left to it, unless another deck holds that component"
+    with scenarios {
+  twice = "{on_face}SPC,1,1,3,1.,1,3,2.\n"
+  expect run([twice, "{on_face}SPC,4,1,2,1."], supported).exit_code == 0
+  expect run([twice, "{on_face}SPC,4,1,3,{each("1.", "2.")}"], supported).exit_code == 1
+}

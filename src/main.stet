@@ -17,6 +17,7 @@ import ./output
 import ./reading { Problem }
 import ./seams { Mate, Refusal, Seam, Side }
 import ./sets
+import ./supports
 
 // Joins bulk data decks into one, renumbering only the identifiers that collide. A deck is named
 // after its file, and declares a face with a comment such as `$FACE top 1 2 10 THRU 20`.
@@ -162,6 +163,7 @@ fn run(options: Options) {
           saved.has_joins(joined.joins, set_joins)
             and gravity.repeats_agree(models, set_joins)
             and gravity.no_load_gains_more(models, set_joins)
+            and supports.values_agree(models, joined.joins, set_joins)
             and parse_sets(models, :load, options.loads) returns loads
             and parse_sets(models, :constraint, options.constraints) returns constraints
             and pairs == loads + constraints
@@ -194,6 +196,7 @@ fn run(options: Options) {
   joined = joining.join(models, declared, options.tolerance)
   set_joins = sets.join(models, pairs)
   gravity.check(models, set_joins)
+  supports.check_values(models, joined.joins, set_joins)
   assembly = Assembly.new(models, joined.joins, set_joins) catch OutOfNumbers(e) {
     fail Failure { cause: :refused, message: "every {e.kind.noun} number is in use" }
   }

@@ -77,6 +77,11 @@ fn parse_exponent(suffix: Str) -> Int? {
 // Returns the nearest float, for geometry, or none if the number is too large for one.
 pub fn Number.to_float(self) -> F64? { "{@sign()}0{@digits}e{@exponent}".to_float() }
 
+// Returns a form that's equal for equal values, such as `1` and `1.`, or `0.` and `-0.`.
+pub fn Number.as_real(self) -> Number {
+  Number { ..self, is_integer: false, is_negative: @is_negative and not @digits.is_empty() }
+}
+
 fn Number.sign(self) -> Str {
   if @is_negative { "-" } else { "" }
 }

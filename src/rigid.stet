@@ -1,6 +1,7 @@
 // A rigid element makes some components of its listed points depend on its independent point. A
 // solver rejects a component that's dependent twice, so joining mustn't bring that about.
 import ./cards { Card, Field }
+import ./chains
 import ./decks { Deck }
 import ./ids { Id, Item }
 import ./seams { Refusal }
@@ -15,7 +16,7 @@ data Dependence { element: Id, point: Item, component: u8 }
 pub fn check_compatible(models: [Deck], joins: Map<Item, Item>) {
   claim succeeds == are_compatible(models, joins)
 
-  found = find_dependences(models, Set.of(joins.keys() + joins.values()))
+  found = find_dependences(models, chains.all_joined(joins))
   var firsts = Map<(Item, u8), Dependence>()
   for at, dependence in found {
     invariant every done in found[..at] {
