@@ -99,8 +99,8 @@ Joining sets:
   a blank mean zero. Values are compared exactly, as decimals, so `1`, `1.` and `.1+1` are equal, as
   are `0.` and `-0.`. Equal ones are both written. A difference within one deck is left to its team.
 - A joined point's component that's dependent in one deck's RBE2 and held by another's SPC or SPC1 is
-  refused if `--constraint` names that card's set. Otherwise the set gets one warning, which gives
-  the first such component and counts the other points.
+  refused if `--constraint` names that card's set. Otherwise the set gets a warning for each such
+  deck, which gives the first such component and counts the other points.
 
 Writing:
 - Cards stay in their order, and values keep their spelling if it fits. If not, they first lose

@@ -290,3 +290,46 @@ test "a deck's own two values are left to it, unless another deck holds that com
   expect run([twice, "{on_face}SPC,4,1,2,1."], supported).exit_code == 0
   expect run([twice, "{on_face}SPC,4,1,3,{each("1.", "2.")}"], supported).exit_code == 1
 }
+
+const spider = "{on_face}GRID,2,,1.,0.,0.\nRBE2,1,2,123,1\nSPC1,1,123456,2\n"
+const pinned = "{on_face}SPC1,4,3,1\n"
+const one_pair = "a:f=b:f: joined 1 pair of points, at most 0 apart\n"
+
+fn clash(held: Str, rigid: Str) -> Text {
+  "constraint set 4 of {held} holds component 3 of point 1, which is joined to point 1 of {rigid}, where it's dependent in rigid element 1"
+}
+
+test "a joined set can't hold what's dependent in another deck" with scenarios {
+  expect run([spider, pinned], supported) == stopped(1, clash("b", "a"))
+  expect run([pinned, spider], "--mate a:f=b:f --constraint a:4=b:1") == stopped(1, clash("a", "b"))
+}
+
+test "any other set that holds what's dependent in another deck gets a warning" with scenarios {
+  ended = run([spider, pinned], "--mate a:f=b:f")
+  expect ended.exit_code == 0
+  expect ended.messages == "{one_pair}warning: {clash("b", "a")}\n"
+  expect ended.map == """
+    deck,kind,old,new,change,joined_deck,joined_old
+    a,point,1,1,kept,,
+    a,point,2,2,kept,,
+    a,element,1,1,kept,,
+    a,constraint,1,1,kept,,
+    b,point,1,1,joined,a,1
+    b,constraint,4,4,kept,,
+
+    """
+}
+
+test "that warning counts the set's other points" with scenarios {
+  edge = "$FACE f 1 2 3\n{origin}GRID,2,,1.\nGRID,3,,2.\n"
+  ended =
+    run(["{edge}GRID,4\nRBE2,1,4,345,1,2,3", "{edge}SPC1,4,123456,1,THRU,3"], "--mate a:f=b:f")
+  expect ended.messages.lines()[1..]
+    == ["warning: {clash("b", "a")}, and likewise at 2 more points"]
+}
+
+test "other components, and a deck's own rigid elements, get no warning" with scenarios {
+  ended =
+    run(["{spider}SPC1,1,3,1", "{on_face}SPC1,1,456,1"], "--mate a:f=b:f --constraint a:1=b:1")
+  expect ended.exit_code == 0 and ended.messages == one_pair
+}

@@ -17,7 +17,7 @@ import ./output
 import ./reading { Problem }
 import ./seams { Mate, Refusal, Seam, Side }
 import ./sets
-import ./supports
+import ./supports { Clash }
 
 // Joins bulk data decks into one, renumbering only the identifiers that collide. A deck is named
 // after its file, and declares a face with a comment such as `$FACE top 1 2 10 THRU 20`.
@@ -164,6 +164,7 @@ fn run(options: Options) {
             and gravity.repeats_agree(models, set_joins)
             and gravity.no_load_gains_more(models, set_joins)
             and supports.values_agree(models, joined.joins, set_joins)
+            and supports.joined_sets_avoid_dependents(models, joined.joins, set_joins)
             and parse_sets(models, :load, options.loads) returns loads
             and parse_sets(models, :constraint, options.constraints) returns constraints
             and pairs == loads + constraints
@@ -197,6 +198,7 @@ fn run(options: Options) {
   set_joins = sets.join(models, pairs)
   gravity.check(models, set_joins)
   supports.check_values(models, joined.joins, set_joins)
+  clashes = supports.check_dependence(models, joined.joins, set_joins)
   assembly = Assembly.new(models, joined.joins, set_joins) catch OutOfNumbers(e) {
     fail Failure { cause: :refused, message: "every {e.kind.noun} number is in use" }
   }
@@ -210,6 +212,21 @@ fn run(options: Options) {
 
   for seam in joined.seams { report_seam(assembly.decks, seam) }
   warn_of_renumbered_sets(assembly)
+  warn_of_clashes(assembly.decks, clashes)
+}
+
+// A test support may hold a whole face, so a set gets one line for each deck that it clashes with.
+fn warn_of_clashes(models: [Deck], clashes: [Clash]) {
+  for _, group in clashes.group_by(clash => (clash.hold.set, clash.dependence.point.deck)) {
+    others = Set.of(group.map(clash => clash.hold.point)).size - 1
+    more = if others > 0 {
+      ", and likewise at {others.with_noun("more point", "more points")}"
+    } else {
+      ""
+    }
+
+    warn("{group[0].describe(models)}{more}")
+  }
 }
 
 // Case control picks sets by number. With the old one it would still run, but without these cards.

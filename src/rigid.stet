@@ -11,7 +11,7 @@ const components_field = 1
 const first_dependent_field = 2
 
 // The element is in the point's own deck.
-data Dependence { element: Id, point: Item, component: u8 }
+pub data Dependence { element: Id, point: Item, component: u8 }
 
 pub fn check_compatible(models: [Deck], joins: Map<Item, Item>) {
   claim succeeds == are_compatible(models, joins)
@@ -37,7 +37,7 @@ pub fn check_compatible(models: [Deck], joins: Map<Item, Item>) {
   }
 }
 
-fn find_dependences(models: [Deck], points: Set<Item>) -> List<Dependence> {
+pub fn find_dependences(models: [Deck], points: Set<Item>) -> List<Dependence> {
   claim every found in result { is_dependent(models, found.point, found.component) }
   claim every point: Item, component: u8 {
     if points.has(point) and is_dependent(models, point, component) {
@@ -118,7 +118,7 @@ pub spec fn are_compatible(models: [Deck], joins: Map<Item, Item>) -> Bool {
   }
 }
 
-spec fn is_dependent(models: [Deck], point: Item, component: u8) -> Bool {
+pub spec fn is_dependent(models: [Deck], point: Item, component: u8) -> Bool {
   point.deck < models.size
     and any card in models[point.deck].cards { makes_dependent(card, point.id, component) }
 }

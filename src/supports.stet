@@ -4,11 +4,15 @@ import ./cards { Card, Field }
 import ./decks { Deck }
 import ./ids { Item }
 import ./numbers
+import ./rigid { Dependence }
 import ./seams { Refusal }
 import ./chains
 
 // The set is in the point's own deck. A component is a digit, and a value is as it was written.
 pub data Hold { set: Item, point: Item, component: u8, value: Text }
+
+// One deck holds a component that another's rigid element makes dependent.
+pub data Clash { hold: Hold, dependence: Dependence }
 
 pub fn check_values(models: [Deck], points: Map<Item, Item>, sets: Map<Item, Item>) {
   claim succeeds == values_agree(models, points, sets)
@@ -52,6 +56,56 @@ fn conflicting(models: [Deck], a: Hold, b: Hold) -> Refusal {
     b.point,
     "component {Char(a.component)} has the SPC value {values}",
   )
+}
+
+// Refuses a clash in a joined set, and returns the rest, since nobody may ever select their sets.
+pub fn check_dependence(
+  models: [Deck],
+  points: Map<Item, Item>,
+  sets: Map<Item, Item>,
+) -> List<Clash> {
+  proved require rigid.are_compatible(models, points)
+  claim succeeds == joined_sets_avoid_dependents(models, points, sets)
+  claim if succeeds { lists_clashes(result, models, points) }
+
+  clashes = find_clashes(models, points)
+  joined_sets = chains.all_joined(sets)
+  if clashes.first_where(clash => joined_sets.has(clash.hold.set)) is some(clash) {
+    fail Refusal { message: clash.describe(models) }
+  }
+
+  clashes
+}
+
+fn find_clashes(models: [Deck], points: Map<Item, Item>) -> List<Clash> {
+  // So any one of a component's dependences tells which deck they're all from.
+  proved require rigid.are_compatible(models, points)
+  claim lists_clashes(result, models, points)
+
+  joined = chains.all_joined(points)
+  holds = find_holds(models, joined)
+  if holds.is_empty() { return [] }
+
+  var dependences = Map<(Item, u8), Dependence>(), clashes = List<Clash>()
+  for found in rigid.find_dependences(models, joined) {
+    dependences[(points.get(found.point) else found.point, found.component)] = found
+  }
+
+  for hold in holds {
+    dependence =
+      dependences.get((points.get(hold.point) else hold.point, hold.component)) else continue
+    if dependence.point.deck != hold.point.deck { clashes.push(Clash { hold, dependence }) }
+  }
+
+  clashes
+}
+
+pub fn Clash.describe(self, models: [Deck]) -> Text {
+  set = decks.label(models, @hold.set)
+  held = "component {Char(@hold.component)} of {@hold.point.id.describe()}"
+  other = decks.label(models, @dependence.point)
+  element = @dependence.element.describe()
+  "{set} holds {held}, which is joined to {other}, where it's dependent in rigid {element}"
 }
 
 fn find_holds(models: [Deck], points: Set<Item>) -> List<Hold> {
@@ -102,6 +156,34 @@ pub spec fn values_agree(models: [Deck], points: Map<Item, Item>, sets: Map<Item
         and (sets.get(a.set) else a.set) == (sets.get(b.set) else b.set) {
       a.amount() == b.amount()
     }
+  }
+}
+
+pub spec fn joined_sets_avoid_dependents(
+  models: [Deck],
+  points: Map<Item, Item>,
+  sets: Map<Item, Item>,
+) -> Bool {
+  every hold: Hold {
+    if is_clashing(models, points, hold) {
+      every joined, kept in sets { hold.set != joined and hold.set != kept }
+    }
+  }
+}
+
+spec fn lists_clashes(clashes: [Clash], models: [Deck], points: Map<Item, Item>) -> Bool {
+  (every clash in clashes { is_clashing(models, points, clash.hold) }) and every hold: Hold {
+    if is_clashing(models, points, hold) {
+      any clash in clashes { clash.hold == hold }
+    }
+  }
+}
+
+spec fn is_clashing(models: [Deck], points: Map<Item, Item>, hold: Hold) -> Bool {
+  is_held(models, hold) and any other: Item {
+    other.deck != hold.point.deck
+      and (points.get(other) else other) == (points.get(hold.point) else hold.point)
+      and rigid.is_dependent(models, other, hold.component)
   }
 }
 
