@@ -1,15 +1,25 @@
 # deckjoin
 
 Joins structural models from different teams, written as Nastran bulk data cards. It renumbers only
-the identifiers that collide, joins coincident points on the faces that you mate, and writes one
-deck and a renumbering map.
+the identifiers that collide, joins coincident points on the faces that you mate and the load and
+constraint sets that you pair, and writes one deck and a renumbering map.
 
     stet build -o tmp/deckjoin
     tmp/deckjoin examples/deck.bdf examples/legs.bdf examples/tanks.bdf \
       --mate deck:corners=legs:tops --mate deck:middle=tanks:mount \
+      --load deck:1=legs:2 --load deck:1=tanks:1 --load deck:2=legs:7 \
+      --constraint deck:1=legs:1 \
       --out tmp/lander.bdf --map tmp/lander.csv
 
 That writes the same as [test/lander.bdf](test/lander.bdf) and [test/lander.csv](test/lander.csv).
+It has one load case over the whole lander, which case control selects by `LOAD = 10` and `SPC = 1`:
+
+| Set | Joined from | What it holds |
+|-|-|-|
+| load 1 | `deck:1`, `legs:2`, `tanks:1` | lunar gravity, once, though each team has a GRAV |
+| load 2 | `deck:2`, `legs:7` | the cargo's pressure on the deck, and the ramp's force on a leg |
+| load 10 | | the deck's LOAD, which now combines all of sets 1 and 2 |
+| constraint 1 | `deck:1`, `legs:1` | the supports of the panels and of the feet |
 
 ## Using it
 - **Decks** are named after their files, so `examples/legs.bdf` is `legs`. Where numbers collide or
@@ -19,6 +29,15 @@ That writes the same as [test/lander.bdf](test/lander.bdf) and [test/lander.csv]
   mistyped face. `$ FACE`, with a space, starts a plain comment.
 - **`--mate DECK:FACE=DECK:FACE`** joins the points of two faces that are within `--tolerance` of
   each other in basic coordinates. That's 0.0001 by default, in the decks' units, which have to agree.
+- **`--load DECK:SET=DECK:SET`** makes two decks' load sets one, with the number that the earliest
+  deck's gets. **`--constraint`** does the same for constraint sets. Both may be repeated, and need no
+  `--mate`. Other sets stay apart, even with one number. A LOAD or an SPCADD can't be joined, so join
+  its members.
+- **A joined set** has all its parts' forces, moments, pressures and supports, but only the GRAV cards
+  of the earliest deck that has any. It's refused if another deck's gravity differs, if a LOAD that
+  has gravity would gain more, or if two decks hold a joined point's component at different values.
+- **A support on a component that's dependent in another deck's RBE2** is refused if `--constraint`
+  names its set, and otherwise gets a warning.
 - **The map** is CSV, with a row for every identifier. In `legs,point,1,9,joined,deck,9`, point 1 of
   `legs` is now point 9, because it was joined to point 9 of `deck`. Others are `kept` or `renumbered`.
 - **Fields** may be narrow (8 characters), wide (16) or separated by commas, and cards may be
@@ -40,8 +59,8 @@ To add a type, give it a row in [src/card_types.stet](src/card_types.stet), and 
 | element | CROD, CBAR, CBEAM, CBUSH, CTRIA3, CQUAD4, CTETRA, CPENTA, CHEXA, CONM2, RBE2 |
 | property | PROD, PBAR, PBARL, PBEAM, PBEAML, PBUSH, PSHELL, PCOMP, PSOLID |
 | material | MAT1, MAT8 |
-| constraint | SPC, SPC1 |
-| load | FORCE, MOMENT, GRAV |
+| constraint | SPC, SPC1, SPCADD |
+| load | FORCE, MOMENT, GRAV, PLOAD4, LOAD |
 
 [NOTES.md](NOTES.md) has the finer rules. The model is held in memory: three million cards took
 about 11 seconds and 2.6 GB. Matching slows down if the tolerance spans many of a face's points. Two
@@ -100,6 +119,6 @@ are read, it's proved that this check refuses every such model, and no other.
 - That the two files are in order and hold nothing extra, that each is replaced whole, even in a
   crash, and that a full disk changes neither.
 
-One test draws decks with all 31 types of card, runs the whole command, and checks every field and
+One test draws decks with all 34 types of card, runs the whole command, and checks every field and
 row that it writes. No solver has read the output, and the card layouts haven't been compared with a
 solver's manual.

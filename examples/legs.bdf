@@ -27,3 +27,6 @@ PBARL   1       1               TUBE
         .04     .037
 MAT1    1       1.138+11        .342    4430.
 SPC1    1       123     9       THRU    12
+GRAV    2               1.62    0.      0.      -1.
+$ The cargo ramp hangs from the top of one leg.
+FORCE   7       1               80.     0.      0.      -1.

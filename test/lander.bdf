@@ -18,6 +18,15 @@ CQUAD4  4       1       5       6       9       8
 PSHELL  1       1       .025    1               1
 MAT1    1       7.17+10         .33     2810.
 +       5.03+8  5.03+8  3.31+8
+$ The panels have no stiffness about their normal.
+SPC1    1       6       2       4       6       8
+$ Standing on the Moon is set 10: gravity, and the cargo's weight with a margin.
+GRAV    1               1.62    0.      0.      -1.
+PLOAD4  2       1       -150.
+PLOAD4  2       2       -150.
+PLOAD4  2       3       -150.
+PLOAD4  2       4       -150.
+LOAD    10      1.      1.      1       1.25    2
 $FACE deck:corners 1 3 7 9
 $FACE deck:middle 5
 $
@@ -42,6 +51,8 @@ PBARL   2       2               TUBE
 +       .04     .037
 MAT1    2       1.138+11        .342    4430.
 SPC1    1       123     21      10      11      12
+$ The cargo ramp hangs from the top of one leg.
+FORCE   2       9               80.     0.      0.      -1.
 $FACE legs:tops 9 7 1 3
 $
 $ ---- tanks ----
@@ -53,6 +64,5 @@ RBE2    203     5       123456  22      20
 CONM2*  201             22                              412.3456789
 *       0.              0.              .45
 CONM2   202     20              250.    0.      0.      .45
-GRAV    1               1.62    0.      0.      -1.
 $FACE tanks:mount 5
 ENDDATA

@@ -14,6 +14,10 @@ deck,element,3,3,kept,,
 deck,element,4,4,kept,,
 deck,property,1,1,kept,,
 deck,material,1,1,kept,,
+deck,load,1,1,kept,,
+deck,load,2,2,kept,,
+deck,load,10,10,kept,,
+deck,constraint,1,1,kept,,
 legs,point,1,9,joined,deck,9
 legs,point,2,7,joined,deck,7
 legs,point,3,1,joined,deck,1
@@ -29,11 +33,13 @@ legs,element,104,104,kept,,
 legs,property,1,2,renumbered,,
 legs,material,1,2,renumbered,,
 legs,frame,1,1,kept,,
-legs,constraint,1,1,kept,,
+legs,load,2,1,joined,deck,1
+legs,load,7,2,joined,deck,2
+legs,constraint,1,1,joined,deck,1
 tanks,point,1,5,joined,deck,5
 tanks,point,2,22,renumbered,,
 tanks,point,20,20,kept,,
 tanks,element,1,203,renumbered,,
 tanks,element,201,201,kept,,
 tanks,element,202,202,kept,,
-tanks,load,1,1,kept,,
+tanks,load,1,1,joined,deck,1

@@ -5,7 +5,9 @@ here=$(dirname "$0")
 decks=$here/../examples
 
 "$PROGRAM" "$decks/deck.bdf" "$decks/legs.bdf" "$decks/tanks.bdf" \
-  --mate deck:corners=legs:tops --mate deck:middle=tanks:mount --out lander.bdf --map lander.csv
+  --mate deck:corners=legs:tops --mate deck:middle=tanks:mount \
+  --load deck:1=legs:2 --load deck:1=tanks:1 --load deck:2=legs:7 --constraint deck:1=legs:1 \
+  --out lander.bdf --map lander.csv
 diff "$here/lander.bdf" lander.bdf
 diff "$here/lander.csv" lander.csv
 
