@@ -53,6 +53,8 @@ fn sets_with_gravity(models: [Deck]) -> List<Item> {
 pub fn check(models: [Deck], joins: Map<Item, Item>) {
   claim succeeds == (repeats_agree(models, joins) and no_load_gains_more(models, joins))
 
+  if joins.is_empty() { return }
+
   for set, kept in find_repeats(models, joins) { check_agrees(models, set, kept) }
   check_loads(models, joins)
 }

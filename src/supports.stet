@@ -82,6 +82,8 @@ fn find_clashes(models: [Deck], points: Map<Item, Item>) -> List<Clash> {
   proved require rigid.are_compatible(models, points)
   claim lists_clashes(result, models, points)
 
+  if not models.any(model => model.cards.any(card => card.card_type is :rbe2)) { return [] }
+
   joined = chains.all_joined(points)
   holds = find_holds(models, joined)
   if holds.is_empty() { return [] }
