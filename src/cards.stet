@@ -30,6 +30,8 @@ pub fn Card.reference(self, at: Size) -> Id? {
 
 // Of a combination, these are its members.
 pub fn Card.references(self) -> List<Id> {
+  claim every id: Id { result.has(id) == @fields.has(Field.reference(id)) }
+
   @fields.filter_map(field => if field is :reference(id) { id } else { none })
 }
 
@@ -83,7 +85,9 @@ spec fn Field.stands_for(self, written: Str, own: Id) -> Bool {
 
 // `points` has the numbers of all the deck's points, in order.
 pub fn parse(raw: RawCard, points: [IdNumber]) -> Card {
-  claim if succeeds { defines(raw, result.id) }
+  claim if succeeds {
+    defines(raw, result.id) and result.id.kind == result.card_type.defines
+  }
 
   // Up to any list of points, no field moves, changes or is lost.
   claim if succeeds {

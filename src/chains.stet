@@ -20,6 +20,7 @@ pub fn merge<E>(pairs: [Pair], check: fn(Item, Item) fails E) -> Map<Item, Item>
   claim if succeeds { joins_each(result, pairs) }
   claim if succeeds { follows_pairs(result, pairs) }
   claim if succeeds { keeps_decks_apart(result) }
+  claim if succeeds and are_alike(pairs) { keeps_kinds(result) }
   claim if succeeds {
     every dropped, kept in result { check(dropped, kept) succeeds }
   }
@@ -28,6 +29,7 @@ pub fn merge<E>(pairs: [Pair], check: fn(Item, Item) fails E) -> Map<Item, Item>
   for at, pair in pairs {
     invariant leads_to_earlier_decks(parents)
     invariant follows_pairs(parents, pairs)
+    invariant if are_alike(pairs) { keeps_kinds(parents) }
     invariant every done in pairs[..at] {
       root_of(parents, done.left) == root_of(parents, done.right)
     }
@@ -60,6 +62,7 @@ pub fn merge<E>(pairs: [Pair], check: fn(Item, Item) fails E) -> Map<Item, Item>
     invariant every child, kept in joins { kept == root_of(parents, child) }
     invariant every child, kept in joins { members.get((kept, child.deck)) == child }
     invariant follows_pairs(joins, pairs)
+    invariant if are_alike(pairs) { keeps_kinds(joins) }
     invariant every child, kept in joins { check(child, kept) succeeds }
     invariant every child, kept in joins {
       parents.has(child)
@@ -117,6 +120,7 @@ fn root(parents: Map<Item, Item>, item: Item) -> Item {
   proved require leads_to_earlier_decks(parents)
   claim not parents.has(result)
   claim result == root_of(parents, item)
+  claim if keeps_kinds(parents) { result.id.kind == item.id.kind }
   claim every group: Set<Item> {
     if stays_in(group, parents) { group.has(result) == group.has(item) }
   }
@@ -159,4 +163,12 @@ pub spec fn keeps_decks_apart(joins: Map<Item, Item>) -> Bool {
 
 pub spec fn is_paired(pairs: [Pair], item: Item) -> Bool {
   any pair in pairs { pair.left == item or pair.right == item }
+}
+
+spec fn are_alike(pairs: [Pair]) -> Bool {
+  every pair in pairs { pair.left.id.kind == pair.right.id.kind }
+}
+
+spec fn keeps_kinds(joins: Map<Item, Item>) -> Bool {
+  every dropped, kept in joins { dropped.id.kind == kept.id.kind }
 }

@@ -103,6 +103,7 @@ pub fn parse(name: Str, file: [u8]) -> Deck {
   for at, raw in take raw_cards {
     invariant parsed.size == at
       and every done, card in parsed { cards.defines(raws[done], card.id) }
+    invariant every card in parsed { card.id.kind == card.card_type.defines }
 
     card = cards.parse(raw, points)
     check_references(card, definitions)
@@ -135,6 +136,13 @@ fn check_references(card: Card, definitions: Map<Id, Size>) {
 }
 
 fn check_combinations(all: [Card], definitions: Map<Id, Size>) {
+  proved require every id, at in definitions { at < all.size and all[at].id == id }
+  proved require every card in all {
+    definitions.has(card.id) and card.id.kind == card.card_type.defines
+  }
+
+  claim succeeds == has_sound_combinations(all)
+
   for at, card in all {
     if not card.id.kind.is_set { continue }
 

@@ -1,6 +1,7 @@
 // Gravity acts on the whole model, so a joined set takes it from just one deck.
 import printf
 import ./cards { Card, Field }
+import ./chains
 import ./decks { Deck }
 import ./geometry { Vector }
 import ./ids { Id, Item }
@@ -17,7 +18,16 @@ pub fn find_repeats(models: [Deck], joins: Map<Item, Item>) -> Map<Item, Item> {
 
   sources = find_sources(models, joins)
   var repeats = Map<Item, Item>()
-  for set in sets_with_gravity(models) {
+  sets = sets_with_gravity(models)
+  for at, set in sets {
+    invariant every done, kept in repeats {
+      has_gravity(models, done)
+        and precedes(models, joins, kept, done)
+        and not is_repeat(models, joins, kept)
+    }
+
+    invariant every done in sets[..at] { repeats.has(done) or not is_repeat(models, joins, done) }
+
     source = sources[joins.get(set) else set]
     if source.deck < set.deck { repeats[set] = source }
   }
@@ -30,19 +40,42 @@ fn find_sources(models: [Deck], joins: Map<Item, Item>) -> Map<Item, Item> {
   claim are_sources(result, models, joins)
 
   var sources = Map<Item, Item>()
-  for set in sets_with_gravity(models) { _ = sources.get_or_insert(joins.get(set) else set, set) }
+  sets = sets_with_gravity(models)
+  for at, set in sets {
+    invariant every kept, source in sources {
+      sets[..at].has(source) and (joins.get(source) else source) == kept
+    }
+
+    invariant every done in sets[..at] {
+      sources.get(joins.get(done) else done) is some(source) and source.deck <= done.deck
+    }
+
+    _ = sources.get_or_insert(joins.get(set) else set, set)
+  }
+
   sources
 }
 
 fn sets_with_gravity(models: [Deck]) -> List<Item> {
   claim every set: Item { result.has(set) == has_gravity(models, set) }
-  claim every at, set in result {
-    every earlier in result[..at] { earlier.deck <= set.deck }
-  }
+  claim is_in_deck_order(result)
 
   var found = List<Item>()
   for deck, model in models {
-    for card in model.cards {
+    invariant every set: Item {
+      found.has(set) == (set.deck < deck and has_gravity(models, set))
+    }
+
+    invariant is_in_deck_order(found)
+
+    spec earlier = found
+    for at, card in model.cards {
+      invariant earlier.is_prefix_of(found) and is_in_deck_order(found)
+      invariant every set in found { set.deck <= deck and has_gravity(models, set) }
+      invariant every done in model.cards[..at] {
+        if done.card_type is :grav { found.has(Item { deck, id: done.id }) }
+      }
+
       if card.card_type is :grav { found.push(Item { deck, id: card.id }) }
     }
   }
@@ -51,6 +84,7 @@ fn sets_with_gravity(models: [Deck]) -> List<Item> {
 }
 
 pub fn check(models: [Deck], joins: Map<Item, Item>) {
+  proved require chains.keeps_decks_apart(joins)
   claim succeeds == (repeats_agree(models, joins) and no_load_gains_more(models, joins))
 
   if joins.is_empty() { return }
@@ -89,17 +123,33 @@ fn check_loads(models: [Deck], joins: Map<Item, Item>) {
   sources = find_sources(models, joins)
   for deck, model in models {
     for card in model.cards {
-      if card.card_type is not :load { continue }
+      if card.card_type is :load { check_load(models, joins, own, sources, deck, card) }
+    }
+  }
+}
 
-      members = card.references().map(id => Item { deck, id })
-      if not members.any(member => own.has(member)) { continue }
-      for member in members {
-        if not own.has(member) and sources.get(joins.get(member) else member) is some(source) {
-          reason =
-            "LOAD {card.id.number} of {model.name} already reaches a GRAV, and would gain another"
-          fail seams.cannot_join(models, member, source, reason)
-        }
-      }
+// `own` has the sets that had gravity before they were joined.
+fn check_load(
+  models: [Deck],
+  joins: Map<Item, Item>,
+  own: Set<Item>,
+  sources: Map<Item, Item>,
+  deck: Size,
+  card: Card,
+) {
+  proved require card.card_type is :load and are_sources(sources, models, joins)
+  proved require every set: Item { own.has(set) == has_gravity(models, set) }
+  claim fails == gains_more(models, joins, deck, card)
+
+  members = card.references()
+  if not members.any(id => own.has(Item { deck, id })) { return }
+
+  for id in members {
+    member = Item { deck, id }
+    if not own.has(member) and sources.get(joins.get(member) else member) is some(source) {
+      load = "LOAD {card.id.number} of {models[deck].name}"
+      reason = "{load} already reaches a GRAV, and would gain another"
+      fail seams.cannot_join(models, member, source, reason)
     }
   }
 }
@@ -107,6 +157,12 @@ fn check_loads(models: [Deck], joins: Map<Item, Item>) {
 pub spec fn has_gravity(models: [Deck], set: Item) -> Bool {
   set.deck < models.size
     and any card in models[set.deck].cards { card.card_type is :grav and card.id == set.id }
+}
+
+spec fn is_in_deck_order(sets: [Item]) -> Bool {
+  every at in 0..sets.size {
+    every earlier in 0..at { sets[earlier].deck <= sets[at].deck }
+  }
 }
 
 spec fn are_sources(sources: Map<Item, Item>, models: [Deck], joins: Map<Item, Item>) -> Bool {
@@ -133,7 +189,13 @@ pub spec fn is_repeat(models: [Deck], joins: Map<Item, Item>, set: Item) -> Bool
 
 // Each gravity that's left out is as good as the one that's written in its place.
 pub spec fn repeats_agree(models: [Deck], joins: Map<Item, Item>) -> Bool {
-  every set, kept in find_repeats(models, joins) { agrees(models, set, kept) }
+  every set: Item, kept: Item {
+    if has_gravity(models, set)
+        and precedes(models, joins, kept, set)
+        and not is_repeat(models, joins, kept) {
+      agrees(models, set, kept)
+    }
+  }
 }
 
 spec fn agrees(models: [Deck], set: Item, kept: Item) -> Bool {

@@ -37,7 +37,31 @@ pub fn check_compatible(models: [Deck], joins: Map<Item, Item>) {
   }
 }
 
-pub fn find_dependences(models: [Deck], points: Set<Item>) -> List<Dependence> {
+// Returns a dependence for each component of a joined point that has any.
+pub fn by_kept_point(models: [Deck], joins: Map<Item, Item>) -> Map<(Item, u8), Dependence> {
+  claim are_by_kept_point(result, models, joins)
+  claim every point: Item, component: u8 {
+    if is_dependent(models, point, component) and (joins.has(point) or joins.values().has(point)) {
+      result.has((joins.get(point) else point, component))
+    }
+  }
+
+  found = find_dependences(models, chains.all_joined(joins))
+  var dependences = Map<(Item, u8), Dependence>()
+  for at, dependence in found {
+    invariant are_by_kept_point(dependences, models, joins)
+    invariant every done in found[..at] {
+      dependences.has((joins.get(done.point) else done.point, done.component))
+    }
+
+    kept = joins.get(dependence.point) else dependence.point
+    dependences[(kept, dependence.component)] = dependence
+  }
+
+  dependences
+}
+
+fn find_dependences(models: [Deck], points: Set<Item>) -> List<Dependence> {
   claim every found in result { is_dependent(models, found.point, found.component) }
   claim every point: Item, component: u8 {
     if points.has(point) and is_dependent(models, point, component) {
@@ -130,6 +154,17 @@ spec fn makes_dependent(card: Card, point: Id, component: u8) -> Bool {
     and card.fields.get(1) is some(:value(digits))
     and digits.bytes.has(component)
     and any at in 2..card.fields.size { card.fields[at] == Field.reference(point) }
+}
+
+spec fn are_by_kept_point(
+  dependences: Map<(Item, u8), Dependence>,
+  models: [Deck],
+  joins: Map<Item, Item>,
+) -> Bool {
+  every (kept, component), found in dependences {
+    is_dependent(models, found.point, component)
+      and (joins.get(found.point) else found.point) == kept
+  }
 }
 
 spec fn is_listed(dependences: [Dependence], point: Item, component: u8) -> Bool {

@@ -27,15 +27,19 @@ pub fn join(models: [Deck], pairs: [Pair]) -> Map<Item, Item> {
     }
   }
 
-  chains.merge(pairs, (joined, kept) => check_plain(models, joined, kept)) catch Collapsed(both) {
-    names = "{both.a.id.describe()} and {decks.label(models, both.b)}"
-    fail Refusal {
-      message: "a chain of --{both.a.id.kind.name} options would make one set of {names}",
-    }
+  chains.merge(pairs, (a, b) => check_plain(models, a, b)) catch Collapsed(both) {
+    fail collapsed(models, both.a, both.b)
   }
 }
 
+fn collapsed(models: [Deck], a: Item, b: Item) -> Refusal {
+  both = "{a.id.describe()} and {decks.label(models, b)}"
+  Refusal { message: "a chain of --{a.id.kind.name} options would make one set of {both}" }
+}
+
 fn check_plain(models: [Deck], joined: Item, kept: Item) {
+  claim succeeds == not (is_combination(models, joined) or is_combination(models, kept))
+
   for set in [joined, kept] {
     card_type = models[set.deck].card(set.id).card_type
     if card_type.is_combination() {

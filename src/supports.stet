@@ -19,17 +19,35 @@ pub fn check_values(models: [Deck], points: Map<Item, Item>, sets: Map<Item, Ite
 
   if sets.is_empty() { return }
 
-  groups = find_holds(models, chains.all_joined(points)).group_by(hold => {
-    (sets.get(hold.set) else hold.set, points.get(hold.point) else hold.point, hold.component)
-  })
-
-  for _, holds in groups {
-    if find_conflict(holds) is some((a, b)) { fail conflicting(models, a, b) }
+  holds = find_holds(models, chains.all_joined(points))
+  groups = holds.group_by(hold => hold.place(points, sets))
+  prove every hold in holds {
+    groups.get(hold.place(points, sets)) is some(group) and group.has(hold)
   }
+
+  for _, group in groups {
+    if find_conflict(group) is some((a, b)) {
+      prove holds.has(a) and holds.has(b) and a.place(points, sets) == b.place(points, sets)
+      prove is_held(models, a) and is_held(models, b)
+      fail conflicting(models, a, b)
+    }
+  }
+
+  prove every a in holds {
+    every b in holds {
+      a.place(points, sets) != b.place(points, sets) or not conflict(a, b)
+    }
+  }
+}
+
+// Returns the set, the point and the component that a hold has in the joined deck.
+fn Hold.place(self, points: Map<Item, Item>, sets: Map<Item, Item>) -> (Item, Item, u8) {
+  (sets.get(@set) else @set, points.get(@point) else @point, @component)
 }
 
 // Once there are two decks' holds to compare with, every hold meets one of another deck's.
 fn find_conflict(holds: [Hold]) -> (Hold, Hold)? {
+  claim if result is some((a, b)) { holds.has(a) and holds.has(b) and conflict(a, b) }
   claim (result is none) == every a in holds {
     every b in holds { not conflict(a, b) }
   }
@@ -44,9 +62,11 @@ fn find_conflict(holds: [Hold]) -> (Hold, Hold)? {
   none
 }
 
-fn conflict(a: Hold, b: Hold) -> Bool { a.point.deck != b.point.deck and a.amount() != b.amount() }
+fn conflict(a: Hold, b: Hold) -> Bool {
+  a.point.deck != b.point.deck and amount(a.value) != amount(b.value)
+}
 
-fn Hold.amount(self) -> numbers.Number? { numbers.parse(@value)?.as_real() }
+fn amount(value: Str) -> numbers.Number? { numbers.parse(value)?.as_real() }
 
 fn conflicting(models: [Deck], a: Hold, b: Hold) -> Refusal {
   values = [a, b].map(hold => "{hold.value} in {decks.label(models, hold.set)}").join(", but ")
@@ -84,16 +104,19 @@ fn find_clashes(models: [Deck], points: Map<Item, Item>) -> List<Clash> {
 
   if not models.any(model => model.cards.any(card => card.card_type is :rbe2)) { return [] }
 
-  joined = chains.all_joined(points)
-  holds = find_holds(models, joined)
+  holds = find_holds(models, chains.all_joined(points))
   if holds.is_empty() { return [] }
 
-  var dependences = Map<(Item, u8), Dependence>(), clashes = List<Clash>()
-  for found in rigid.find_dependences(models, joined) {
-    dependences[(points.get(found.point) else found.point, found.component)] = found
-  }
+  dependences = rigid.by_kept_point(models, points)
+  var clashes = List<Clash>()
+  for at, hold in holds {
+    invariant every clash in clashes { is_clashing(models, points, clash.hold) }
+    invariant every done in holds[..at] {
+      if is_clashing(models, points, done) {
+        any clash in clashes { clash.hold == done }
+      }
+    }
 
-  for hold in holds {
     dependence =
       dependences.get((points.get(hold.point) else hold.point, hold.component)) else continue
     if dependence.point.deck != hold.point.deck { clashes.push(Clash { hold, dependence }) }
@@ -117,7 +140,20 @@ fn find_holds(models: [Deck], points: Set<Item>) -> List<Hold> {
 
   var holds = List<Hold>()
   for deck, model in models {
-    for card in model.cards {
+    invariant every hold: Hold {
+      holds.has(hold)
+        == (hold.point.deck < deck and points.has(hold.point) and is_held(models, hold))
+    }
+
+    spec earlier = holds
+    for at, card in model.cards {
+      invariant every hold: Hold {
+        holds.has(hold)
+          == (earlier.has(hold)
+            or (points.has(hold.point)
+              and any done in 0..at { gives(deck, model.cards[done], hold) }))
+      }
+
       if card.card_type is :spc | :spc1 { holds.extend(holds_on(deck, card, points)) }
     }
   }
@@ -134,6 +170,13 @@ fn holds_on(deck: Size, card: Card, points: Set<Item>) -> List<Hold> {
   set = Item { deck, id: card.id }
   var holds = List<Hold>()
   for at in 0..card.fields.size {
+    invariant every hold in holds { points.has(hold.point) and gives(deck, card, hold) }
+    invariant every hold: Hold, done: Int {
+      if done < at and points.has(hold.point) and gives_at(deck, card, done, hold) {
+        holds.has(hold)
+      }
+    }
+
     id = card.reference(at) else continue
     point = Item { deck, id }
     if not points.has(point) { continue }
@@ -156,7 +199,7 @@ pub spec fn values_agree(models: [Deck], points: Map<Item, Item>, sets: Map<Item
         and a.component == b.component
         and (points.get(a.point) else a.point) == (points.get(b.point) else b.point)
         and (sets.get(a.set) else a.set) == (sets.get(b.set) else b.set) {
-      a.amount() == b.amount()
+      amount(a.value) == amount(b.value)
     }
   }
 }
