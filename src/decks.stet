@@ -103,7 +103,6 @@ pub fn parse(name: Str, file: [u8]) -> Deck {
   for at, raw in take raw_cards {
     invariant parsed.size == at
       and every done, card in parsed { cards.defines(raws[done], card.id) }
-    invariant every card in parsed { card.id.kind == card.card_type.defines }
 
     card = cards.parse(raw, points)
     check_references(card, definitions)

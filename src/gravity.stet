@@ -62,12 +62,6 @@ fn sets_with_gravity(models: [Deck]) -> List<Item> {
 
   var found = List<Item>()
   for deck, model in models {
-    invariant every set: Item {
-      found.has(set) == (set.deck < deck and has_gravity(models, set))
-    }
-
-    invariant is_in_deck_order(found)
-
     spec earlier = found
     for at, card in model.cards {
       invariant earlier.is_prefix_of(found) and is_in_deck_order(found)

@@ -78,8 +78,10 @@ fn arrange(edit nodes: [Node]) {
   arrange(edit nodes[..middle])
   arrange(edit nodes[middle + 1..])
 
-  // Each half is still on its own side of the split.
+  // The lower half is still on its own side of the split.
   prove every node in nodes[..middle] { node.position.component(axis) <= split }
+
+  // So is the upper half.
   prove every node in nodes[middle + 1..] { node.position.component(axis) >= split }
   proof halves_keep_indexes(sorted, nodes, middle)
 }

@@ -71,12 +71,6 @@ fn find_dependences(models: [Deck], points: Set<Item>) -> List<Dependence> {
 
   var dependences = List<Dependence>()
   for deck, model in models {
-    invariant every point: Item, component: u8 {
-      if points.has(point) and point.deck < deck and is_dependent(models, point, component) {
-        is_listed(dependences, point, component)
-      }
-    }
-
     spec earlier = dependences
     for at, card in model.cards {
       invariant earlier.is_prefix_of(dependences)

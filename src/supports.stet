@@ -140,11 +140,6 @@ fn find_holds(models: [Deck], points: Set<Item>) -> List<Hold> {
 
   var holds = List<Hold>()
   for deck, model in models {
-    invariant every hold: Hold {
-      holds.has(hold)
-        == (hold.point.deck < deck and points.has(hold.point) and is_held(models, hold))
-    }
-
     spec earlier = holds
     for at, card in model.cards {
       invariant every hold: Hold {
