@@ -77,11 +77,12 @@ The proofs say what's true of a run that succeeds. That sound decks are accepted
 - Two things get one number only if they were joined. Anything that wasn't joined keeps its number,
   unless something else had the same one and has kept it.
 - The search for a new number only gives up if every number of that kind is taken.
-- Once a file is split into cards and fields, the deck has a card with each one's number. Finding a
-  card's references moves no field, up to any list of points. The rest of an RBE2 or an SPC1 is only
-  tested.
+- Once a file is split into cards and fields, and each PLOAD4's range into its cards, the deck has a
+  card with each one's number. Finding a card's references moves no field, up to any list of points.
+  The rest of an RBE2 or an SPC1 is only tested.
 - The text that's made for each card is in the joined deck, at the start of a line, unless it's a
-  point that was joined to another. That it's there as many times as the card was is only tested.
+  point that was joined to another, or a GRAV whose set has one from an earlier deck. That it's there
+  as many times as the card was is only tested.
 
 **Proved, of joining,** given where each face's points were placed and how distance is measured:
 - Each `--mate` pairs points of the two faces that it names. It pairs all that are within the
@@ -89,6 +90,12 @@ The proofs say what's true of a run that succeeds. That sound decks are accepted
 - The two points of each pair become one. Two points only become one if a chain of such pairs leads
   from one to the other, so separate mates stay separate even in one place.
 - The point that takes another's place is from an earlier deck, and isn't itself left out.
+
+**Proved, of sets:**
+- The two sets that each `--load` or `--constraint` names become one. Two sets only become one if a
+  chain of such options leads from one to the other, whatever their numbers.
+- No force, moment, pressure or support is left out. Of the cards that are chosen for writing, a set's
+  GRAVs are all from one deck, the earliest that has any.
 
 **Proved, of values:**
 - A field is laid out as it was written if there's room for it. A respelled number has the same sign
@@ -100,11 +107,18 @@ The proofs say what's true of a run that succeeds. That sound decks are accepted
 **Checked on every run,** with a proof that the run is refused otherwise: each mate has at least
 one pair, no chain of mates moves a point farther than the tolerance, no two points of one deck
 become one, joined points have matching displacement systems and permanent constraints, and none of
-their directions, as the program works them out, turns by more than one degree. It's also proved
-that a refusal comes before any file is changed.
+their directions, as the program works them out, turns by more than one degree. Nor is a combination
+joined, or two sets of one deck. It's also proved that a refusal comes before any file is changed.
 
-Every run also checks that no component of a point is dependent in two decks' RBE2s. Once their cards
-are read, it's proved that this check refuses every such model, and no other.
+Every run also checks for the faults below. Once the cards are read, it's proved that each check
+refuses every such model, and no other:
+- A component of a point is dependent in two decks' RBE2s.
+- A joined set holds a component that's dependent in another deck's RBE2.
+- Two decks hold one component at different values in one joined set. Which spellings are one value
+  is only tested.
+- A gravity that would be left out differs too much from the kept one, as the program works them out.
+- A LOAD that reaches a GRAV would gain one through a member that had none.
+- A combination has no member, has a combination as a member, or shares its set.
 
 **Only tested:**
 - Splitting lines into fields, continuations, and putting fields into their columns. Tests draw
@@ -112,13 +126,17 @@ are read, it's proved that this check refuses every such model, and no other.
 - That a deck that's cut off after `BEGIN BULK` is refused, and that nothing after `ENDDATA` changes
   its cards or faces.
 - Which of a card's fields are references, and reading lists of points, `THRU` and `$FACE`.
+- Which cards a PLOAD4's range becomes.
 - The arithmetic of coordinate systems, distances and directions, and reading permanent constraints.
   A test draws points on, near and far from the axes of cylinders and spheres.
+- Adding up a set's gravity, and refusing to do so in a cylindrical or spherical system.
+- The warnings.
 - That no spelling is shorter than the one that's chosen.
 - That each deck is read from its own file, and each output goes to its own.
 - That the two files are in order and hold nothing extra, that each is replaced whole, even in a
   crash, and that a full disk changes neither.
 
 One test draws decks with all 34 types of card, runs the whole command, and checks every field and
-row that it writes. No solver has read the output, and the card layouts haven't been compared with a
-solver's manual.
+row that it writes. Another draws loads, supports and options, and compares the cards, warnings and
+refusals with a plain model's. No solver has read the output, and the card layouts haven't been
+compared with a solver's manual.
