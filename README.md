@@ -65,6 +65,7 @@ To add a type, give it a row in [src/card_types.stet](src/card_types.stet), and 
 [NOTES.md](NOTES.md) has the finer rules. The model is held in memory: three million cards took
 about 11 seconds and 2.6 GB. Matching slows down if the tolerance spans many of a face's points. Two
 faces of 90,000 points took 27 seconds to refuse, with a tolerance of 150 times their spacing.
+A load case with a million pressures, and supports on 490,000 joined points, took 13 seconds and 3.1 GB.
 
 ## How far it's checked
 The proofs say what's true of a run that succeeds. That sound decks are accepted is only tested.

@@ -1,12 +1,12 @@
 // An SPC or an SPC1 holds components of points. At a joined point, that may clash with what another
 // deck does with the same components.
 import ./cards { Card, Field }
+import ./chains
 import ./decks { Deck }
 import ./ids { Item }
 import ./numbers
 import ./rigid { Dependence }
 import ./seams { Refusal }
-import ./chains
 
 // The set is in the point's own deck. A component is a digit, and a value is as it was written.
 pub data Hold { set: Item, point: Item, component: u8, value: Text }
