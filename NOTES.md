@@ -1,12 +1,8 @@
 # Notes
 
 ## Open questions
-- **Should a LOAD that had no GRAV be refused if it gains two?** Two of its members may each be joined
-  to a set with gravity. That's accepted with no warning, since the ticket only refuses a LOAD that
-  already reached one. It's right for accelerations along two axes, but could apply gravity twice.
-- **Should supports be compared across an SPCADD's members?** One member may hold a joined point at
-  one value, while another is joined to a set that holds it at a second. That's left to the solver,
-  since the two aren't in one joined set.
+- **Should an RBE3 accept `ALPHA,,20.`, with only its second real?** An RBE2 may leave its ALPHA blank
+  like that. An RBE3 is refused, since its layout only allows blanks among the groups and the pairs.
 
 ## Rules that must always hold
 1. Every reference leads to the same thing after renumbering.
@@ -23,6 +19,7 @@
 11. Sets become one only where the options say so, whatever their numbers.
 12. A joined set has every force, moment, pressure and support of its parts exactly once, and at most
     one deck's gravity.
+13. An RBE3 names the same points after renumbering, with the same weights and components.
 
 ## Other rules
 Reading:
@@ -45,9 +42,16 @@ Reading:
 - A deck with no cards, or that defines an identifier twice, is refused.
 - A `$FACE` line has to be UTF-8, up to any remark on it. Other comments needn't be.
 - Only the first problem is shown.
-- An integer is accepted as a real, except where it would be a reference, as in a CQUAD4's angle.
+- An integer is accepted as a real, except where it would be a reference, as in a CQUAD4's angle, and
+  anywhere in an RBE3.
 - A real whose power of ten is beyond about ±2,147,483,647 is refused, however it's spelled.
 - Superelements and a CBEAM's scalar points are refused.
+- An RBE3 has its number, a blank, a reference point and its components, and then one or more groups.
+  A group is a real weight, components and one or more points, with any blanks among them. Components
+  are any integer. What doesn't fit this layout or the next, such as `THRU`, is refused.
+- After its groups, an RBE3 may have `UM`, and then `ALPHA`, each in field 2 of a row and in either
+  case. A wide row is two lines. `UM` has one or more pairs of a point and its components, in fields 3
+  to 8 of any rows, and a whole pair may be blank. `ALPHA` has a real in field 3, and may in field 4.
 - A PLOAD4 may name any element. The ends of its `THRU` range needn't be elements, but a range with
   no CTRIA3 or CQUAD4 is refused.
 - A combination (LOAD or SPCADD) is refused if it has no member, has a combination as a member, or
@@ -74,11 +78,13 @@ Joining:
 - Each of the dropped point's three directions has to be within one degree of the kept point's.
   Within 1e-9 of the axis, the angle about it is 0 in the point's own system. Within 1e-9 of a
   sphere's centre, both angles are.
-- Joins that would make a component dependent in RBE2s of two decks are refused, even through a
-  chain of mates. Components that don't overlap, a point that's independent in one of the two, and
+- The rigid elements are RBE2 and RBE3. An RBE3 makes its reference point's components dependent, or
+  if it has `UM`, those of its pairs instead. Being in one of its groups makes nothing dependent.
+- Joins that would make a component dependent in rigid elements of two decks are refused, even through
+  a chain of mates. Components that don't overlap, a point that's independent in one of the two, and
   an overlap within one deck are accepted.
-- Loops of RBE2s are left to the solver.
-- The components in a PS, an SPC, an SPC1 or an RBE2's CM are whichever of the digits 1 to 6 are
+- Loops of rigid elements are left to the solver.
+- The components in a PS, an SPC, an SPC1 or a rigid element are whichever of the digits 1 to 6 are
   written there.
 - Distances and angles are binary floats, so a gap of exactly the tolerance, or a turn of exactly one
   degree, may fall on either side of the limit.
@@ -95,12 +101,15 @@ Joining sets:
   out, or if it's too large for a float. One that's alone in its joined set isn't looked at.
 - A LOAD that has a member with a GRAV is refused if a member with none would gain one, whatever the
   factors are.
+- A LOAD that had no GRAV, and gains gravity through two or more members, gets one warning. They may
+  act along different axes, so it's accepted. A set that it lists twice is one member.
 - Two decks can't hold one component of a joined point at different values in one joined set. SPC1 and
   a blank mean zero. Values are compared exactly, as decimals, so `1`, `1.` and `.1+1` are equal, as
   are `0.` and `-0.`. Equal ones are both written. A difference within one deck is left to its team.
-- A joined point's component that's dependent in one deck's RBE2 and held by another's SPC or SPC1 is
-  refused if `--constraint` names that card's set. Otherwise the set gets a warning for each such
-  deck, which gives the first such component and counts the other points.
+- Supports in different members of an SPCADD aren't compared, and are left to the solver.
+- A joined point's component that's dependent in one deck's rigid element and held by another's SPC or
+  SPC1 is refused if `--constraint` names that card's set. Otherwise the set gets a warning for each
+  such deck, which gives the first such component and counts the other points.
 
 Writing:
 - Cards stay in their order, and values keep their spelling if it fits. If not, they first lose
@@ -110,8 +119,9 @@ Writing:
 - `THRU` becomes a list of the deck's own points, and a blank property becomes its number.
 - A PLOAD4 with `THRU` becomes a card for each of the deck's CTRIA3s and CQUAD4s in the range, by
   ascending old number. Its comments come once, before the first.
-- Blanks among a combination's members stay where they are.
-- Blanks in a list of points are left out. Those between an RBE2's last point and its reals stay.
+- Blanks among a combination's members stay where they are, and so does every field of an RBE3.
+- Blanks in an SPC1's or an RBE2's list of points are left out. Those between an RBE2's last point and
+  its reals stay.
 - Comments are kept, but numbers in them aren't changed. Faces are renumbered, and renamed
   `DECK:FACE`, so that a joined deck can be mated again.
 - Both files are written out before either is replaced, so running out of room changes neither. The
