@@ -5,6 +5,8 @@ import ./ids { Kind }
 // What a field may hold. A slot with a target reads a positive integer there as a reference.
 pub table Slot      | target: Kind? = none | expected: Str {
   number            | none                 | "a number"
+  real              | none                 | "a real"
+  components        | none                 | "components, as an integer"
   any_value         | none                 | "a number or a word"
   unused            | none                 | "blank"
   zero              | none                 | "blank or 0"
@@ -31,6 +33,7 @@ pub type Tail =
   | plies   // any number of `ply`
   | points  // a list of points, in which THRU may stand between two
   | points_then_reals
+  | groups       // weighted groups of points, and then perhaps UM and ALPHA
   | loads        // any number of pairs of a factor and a load set
   | constraints  // any number of constraint sets
 
@@ -59,6 +62,9 @@ const bush: List<Slot> = many(1, :property)
 // G, CID, M, X1 to X3, a blank, I11 to I33
 const mass: List<Slot> =
   [:point, :frame_or_flag, :number, :number, :number, :number, :unused] + many(6, :number)
+
+// A blank, REFGRID, REFC
+const average: List<Slot> = [:unused, :point, :components]
 
 // MID1, T, MID2, 12I/T^3, MID3, TS/T, NSM, Z1, Z2, MID4
 const shell_section: List<Slot> = layer + layer + layer + many(3, :number) + [:optional_material]
@@ -114,6 +120,7 @@ pub table CardType | defines: Kind | slots: List<Slot>   | tail: Tail = :nothing
   chexa            | :element      | solid(8, 12)
   conm2            | :element      | mass
   rbe2             | :element      | [:point, :number]   | :points_then_reals
+  rbe3             | :element      | average             | :groups
   prod             | :property     | [:material, :number, :number, :number, :number]
   pbar             | :property     | [:material]         | :values
   pbarl            | :property     | [:material]         | :values

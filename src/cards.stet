@@ -1,4 +1,6 @@
 // Tells a card's references from its values, by the table of card types.
+part rbe3
+
 import ./card_types { CardType, Slot }
 import ./ids { Id, IdNumber, Kind }
 import ./numbers
@@ -126,6 +128,7 @@ pub fn parse(raw: RawCard, points: [IdNumber]) -> Card {
         parse_field(raw, at, if raw.fields[at] == "" { :unused } else { :constraint }, id)
       )
     }
+    :groups => fields.append(parse_rbe3_tail(raw, id))
     :points => fields.append(parse_points(raw, start, raw.fields.size, points))
     :points_then_reals => {
       end = start + list_size(raw.fields[start..])
@@ -207,6 +210,8 @@ fn allows_value(slot: Slot, text: Str) -> Bool {
   is_absent = text.is_empty() or text.to_int() == 0
   match slot {
     :number => text.is_empty() or numbers.parse(text) is not none
+    :real => is_real(text)
+    :components => numbers.parse(text)?.is_integer == true
     :any_value => text.is_empty() or numbers.parse(text) is not none or is_word(text)
     :unused => text.is_empty()
     :point | :element | :property | :material | :load | :constraint => false

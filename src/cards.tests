@@ -53,6 +53,58 @@ test "a rigid element's TREF doesn't take the place of a blank ALPHA" {
   expect show("RBE2,1,2,123,4,,20.") == "element 1,point 2,123,point 4,,20."
 }
 
+const one_group = "RBE3,1,,2,123,1.,3,4"
+const one_group_shown = "element 1,,point 2,123,1.,3,point 4"
+
+test "an RBE3's points are told from its components, whatever blanks are among them" {
+  expect show(one_group) == one_group_shown
+  expect show("{one_group},5\n,6,-2.-1,123,123,0.,1,1")
+    == "{one_group_shown},point 5,point 6,-2.-1,123,point 123,0.,1,point 1"
+  expect show("RBE3,1,,2,3,,1.\n+\n,,4,,5,,6,,2.\n,7,8")
+    == "element 1,,point 2,3,,1.,,,,,,,,,,,,4,,point 5,,point 6,,2.,7,point 8"
+}
+
+test "an RBE3 may have UM and ALPHA, in either case" {
+  (um, alpha) = each(("UM", "ALPHA"), ("um", "Alpha"))
+  expect show("{one_group}\n,{um},1,2,,,3,4\n+\n,,,,5,6\n,{alpha},1.-5,20.")
+    == "{one_group_shown},,{um},point 1,2,,,point 3,4,,,,,,,,,,,,,point 5,6,,,,{alpha},1.-5,20."
+  expect show("{one_group}\n,{um},1,2") == "{one_group_shown},,{um},point 1,2"
+  expect show("{one_group}\n,{alpha},0.") == "{one_group_shown},,{alpha},0."
+}
+
+test refusal {
+  "RBE3,1"                             => "RBE3: field 4 should be a point's number, but is blank"
+  "RBE3,1,0,2,123,1.,3,4"              => `RBE3: field 3 should be blank, but is "0"`
+  "RBE3,1,,2,,1.,3,4"                  => "RBE3: field 5 should be components, as an integer, but is blank"
+  "RBE3,1,,2,123"                      => "RBE3: it has no group of a weight, components and points"
+  "RBE3,1,,2,123\n,UM,4,1"             => "RBE3: it has no group of a weight, components and points"
+  "RBE3,1,,2,123,1,3,4"                => `RBE3: field 6 should be a real, but is "1"`
+  "RBE3,1,,2,123,1.,3.,4"              => `RBE3: field 7 should be components, as an integer, but is "3."`
+  "RBE3,1,,2,123,1.,3,2.,3\n,4"        => `RBE3: field 8 should be a point's number, but is "2."`
+  "{one_group},2."                     => "RBE3: its last group has no point"
+  "{one_group},2.\n,3\n,ALPHA,1."      => "RBE3: its last group has no point"
+  "{one_group},THRU\n,8"               => `RBE3: field 9 should be a point's number, but is "THRU"`
+  "{one_group},0"                      => `RBE3: field 9 should be a point's number, but is "0"`
+  "{one_group}\n,,UM,4,1"              => `RBE3: field 3 of row 2 should be a point's number, but is "UM"`
+  "{one_group}\n,UM"                   => "RBE3: its UM has no pair"
+  "{one_group}\n,UM\n,ALPHA,1."        => "RBE3: its UM has no pair"
+  "{one_group}\n,UM,4,1,6"             => "RBE3: its UM ends with half a pair"
+  "{one_group}\n,UM,,4,1"              => "RBE3: field 3 of row 2 should be a point's number, but is blank"
+  "{one_group}\n,UM,4,,6,1"            => "RBE3: field 4 of row 2 should be components, as an integer, but is blank"
+  "{one_group}\n,UM,4,1,,,,,6\n,1"     => `RBE3: field 9 of row 2 should be blank, but is "6"`
+  "{one_group}\n,UM,4,1\n,UM,6,1"      => `RBE3: field 2 of row 3 should be blank, but is "UM"`
+  "{one_group}\n,ALPHA"                => "RBE3: its ALPHA has no real"
+  "{one_group}\n,ALPHA,,20."           => "RBE3: field 3 of row 2 should be a real, but is blank"
+  "{one_group}\n,ALPHA,1.,20"          => `RBE3: field 4 of row 2 should be a real, but is "20"`
+  "{one_group}\n,ALPHA,1.,2.,3."       => `RBE3: field 5 of row 2 should be blank, but is "3."`
+  "{one_group}\n,ALPHA,1.,2.\n,UM,4,1" => `RBE3: field 2 of row 3 should be blank, but is "UM"`
+}
+
+test "the second line of a wide row doesn't start a row" {
+  expect refusal("RBE3*,1,,2,123\n*,1.,3,4\n*,6\n*,UM,4,1")
+    == `RBE3: field 6 of row 2 should be a point's number, but is "UM"`
+}
+
 test "properties and materials" {
   name = each("PROD", "PBAR", "PBARL", "PBEAM", "PBEAML")
   expect show("{name},1,2,3,4") == "property 1,material 2,3,4"
@@ -108,7 +160,7 @@ test "a range becomes the deck's own points in it" {
 }
 
 test "a card that might hide a reference is refused" {
-  expect refusal("RBE3,1").starts_with("RBE3 isn't in the table of card types")
+  expect refusal("RBAR,1").starts_with("RBAR isn't in the table of card types")
   expect refusal("CROD,1,2,3,4,5") == "CROD: field 6 should be blank, but is \"5\""
   expect refusal("CBEAM,1,2,3,4,5\n+\n,6")
     == "CBEAM: field 2 of row 3 should be blank, but is \"6\""

@@ -18,6 +18,7 @@ pub const layouts: List<(Text, Text)> = [
   ("CHEXA", "element property" + " point".repeat(8) + " point?".repeat(12)),
   ("CONM2", "element point frame? r r r r _ r r r r r r"),
   ("RBE2", "element point i list reals"),
+  ("RBE3", "element _ point components groups um alpha"),
   ("PROD", "property material r r r r"),
   ("PBAR", "property material r r r r r _" + " r".repeat(11)),
   ("PBARL", "property material w w _ _ _ _ r r r"),
@@ -93,6 +94,30 @@ fn draw_list(edit rng: Rng, points: [Int], entries: Int) -> (List<Text>, List<In
   (words, listed)
 }
 
+// Leaves the rest of the row blank, and starts the next with a word.
+fn Card.add_heading(edit self, word: Str) {
+  while @typed.size % 8 != 0 { @add_value("") }
+  @add_value(word)
+}
+
+fn Card.draw_groups(edit self, edit rng: Rng, numbers: Numbers) {
+  for _ in 0..rng.between(1, 3) {
+    for word in "real components{" point".repeat(rng.between(1, 4))}".words() {
+      while rng.chance(0.2) { @add_value("") }
+      @draw_cells(edit rng, word, numbers)
+    }
+  }
+}
+
+fn Card.draw_pairs(edit self, edit rng: Rng, numbers: Numbers) {
+  count = rng.between(1, 5)
+  for at in 0..count {
+    if at > 0 and at % 3 == 0 { @add_heading("") }
+    pair = if at < count - 1 and rng.chance(0.4) { "_ _" } else { "point components" }
+    for word in pair.words() { @draw_cells(edit rng, word, numbers) }
+  }
+}
+
 fn Card.draw_cells(edit self, edit rng: Rng, word: Str, numbers: Numbers) {
   real = typist.real(edit rng)
   integer = "{rng.between(1, 6)}"
@@ -101,6 +126,17 @@ fn Card.draw_cells(edit self, edit rng: Rng, word: Str, numbers: Numbers) {
     "r" => @add_value(pick<Text>(edit rng, [real, "{integer}.5", integer, ""]))
     "i" => @add_value(pick<Text>(edit rng, [integer, integer, integer, ""]))
     "w" => @add_value(pick<Text>(edit rng, ["YES", "TUBE", ""]))
+    "real" => @add_value(real)
+    "components" => @add_value(integer)
+    "groups" => @draw_groups(edit rng, numbers)
+    "um" => if rng.chance(0.5) {
+      @add_heading(pick<Text>(edit rng, ["UM", "um"]))
+      @draw_pairs(edit rng, numbers)
+    }
+    "alpha" => if rng.chance(0.5) {
+      @add_heading(pick<Text>(edit rng, ["ALPHA", "alpha"]))
+      for _ in 0..rng.between(1, 2) { @draw_cells(edit rng, "real", numbers) }
+    }
     "reals" => for _ in 0..rng.below(4) {
       choices: List<Text> = [typist.real(edit rng), ""]
       @add_value(pick(edit rng, choices))
@@ -199,7 +235,7 @@ fn draw_range(edit rng: Rng, pressure: Card, shells: [Int]) -> List<Card> {
 
 pub fn draw(edit rng: Rng) -> Team {
   var numbers = Numbers(), cards = List<Card>(), text = ""
-  for (kind, count) in [("point", 7), ("frame", 4), ("element", 11), ("property", 9)] {
+  for (kind, count) in [("point", 7), ("frame", 4), ("element", 12), ("property", 9)] {
     numbers[kind] = draw_numbers(edit rng, Size(count))
   }
 
