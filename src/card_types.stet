@@ -145,5 +145,8 @@ pub table CardType | defines: Kind | slots: List<Slot>   | tail: Tail = :nothing
 // A combination makes a set out of other sets, which are its members.
 pub fn CardType.is_combination(self) -> Bool { @tail is :loads | :constraints }
 
+// A rigid element makes components of some of its points dependent.
+pub fn CardType.is_rigid(self) -> Bool { self is :rbe2 | :rbe3 }
+
 pub fn CardType.title(self) -> Text { @name.upper_ascii() }
 pub fn CardType.from_title(title: Str) -> CardType? { CardType.from_name(title.lower_ascii()) }

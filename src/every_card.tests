@@ -36,15 +36,25 @@ fn point_at(drawn: [Team], face: Face, site: Int) -> Owned? {
   point_of(face.team, try team.faces[face.face].first_where(point => team.sites[point] == site))
 }
 
-// Each team has one RBE2, which has one component or none.
+// Returns the points that a card makes dependent, each with one component or none.
+fn dependents(card: teams.Card) -> List<(teams.Cell, teams.Cell)> {
+  if card.name == "RBE2" {
+    return card.cells[2..].map(cell => (copy cell, copy card.cells[1]))
+  }
+
+  if card.name != "RBE3" { return [] }
+
+  um = card.cells.find_where(cell => cell is :value("UM" | "um"))
+  cells = if um is some(at) { card.cells[at..] } else { card.cells[1..3] }
+  List.filled_by(cells.size - 1, at => (copy cells[at], copy cells[at + 1]))
+}
+
 fn is_overconstrained(drawn: [Team], mates: [(Face, Face)]) -> Bool {
   var dependent = Set<(Owned, Text)>()
   for team in 0..drawn.size {
-    rigid = drawn[team].cards.first_where(card => card.name == "RBE2") else panic("it has one")
-    :value(component) = rigid.cells[1] else panic("a component isn't a reference")
     var own = Set<(Owned, Text)>()
-    for cell in rigid.cells[2..] {
-      if cell is :reference(thing) and component != "" {
+    for pair in drawn[team].cards.flat_map(card => dependents(card)) {
+      if pair is (:reference(thing), :value(component)) and component != "" {
         own.add((keeper(drawn, mates, Owned { team, thing }), component))
       }
     }

@@ -87,3 +87,31 @@ test "an overlap within one deck, other components and an independent point are 
   (a, b) = if each(true, false) { (overlapping, other) } else { (other, overlapping) }
   expect joined([with_cards("a", a), with_cards("b", b)], [mate(0, 1)]) == ["b1>a1"]
 }
+
+test "an RBE3's reference point is dependent, or else the points of its UM" {
+  average = each(
+    "RBE3,6,,1,456,1.,123,2,3",
+    "RBE3,6,,1,456,1.,123,2,3\n,ALPHA,1.23",
+    "RBE3,6,,2,123,1.,123,1,3\n,UM,1,456",
+    "RBE3,6,,1,123,1.,123,2,3\n,um,2,3,,,1,4\n,,3,3,1,6\n,ALPHA,1.",
+  )
+  other = each("RBE2,5,2,63,1", "RBE3,5,,1,63,1.,123,2", "RBE3,5,,2,12,1.,123,1\n,UM,1,63")
+  models = [with_cards("a", other), with_cards("b", average)]
+
+  expect joined(models, []).is_empty()
+  expect joined(models, [mate(0, 1)]) fails Refusal {
+    message: "point 1 of b can't be joined to point 1 of a: component 6 would be dependent in both rigid element 6 of b and rigid element 5 of a",
+  }
+}
+
+test "nothing else of an RBE3's is dependent" {
+  average = each(
+    "RBE3,1,,1,456,1.,123,2,3",
+    "RBE3,1,,2,123,1.,123,1,3",
+    "RBE3,1,,2,123,1.,123,1,1.\n,123,3",
+    "RBE3,1,,1,123,1.,123,2,3\n,UM,2,123",
+    "RBE3,1,,2,123,1.,123,1,3\n,UM,3,1,1,456,2,12",
+  )
+  other = each("RBE2,1,2,123,1", "RBE3,1,,1,123,1.,123,2,3\nRBE2,2,3,123,1")
+  expect joined([with_cards("a", other), with_cards("b", average)], [mate(0, 1)]) == ["b1>a1"]
+}

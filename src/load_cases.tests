@@ -320,6 +320,27 @@ test "any other set that holds what's dependent in another deck gets a warning" 
     """
 }
 
+test "a support on what's dependent in another deck's RBE3 is refused or warned of too"
+    with scenarios {
+  (fields, is_dependent) = each(
+    ("1,123,1.,123,2", true),
+    ("2,123,1.,123,1\n,UM,1,123", true),
+    ("2,123,1.,123,1", false),
+    ("1,123,1.,123,2\n,UM,2,123", false),
+  )
+  models: List<Text> = ["{on_face}GRID,2,,1.\nRBE3,1,,{fields}\nSPC1,1,456,2\n", pinned]
+  (apart, joined) = (run(models, "--mate a:f=b:f"), run(models, supported))
+
+  expect apart.exit_code == 0
+  if is_dependent {
+    expect apart.messages == "{one_pair}warning: {clash("b", "a")}\n"
+    expect joined == stopped(1, clash("b", "a"))
+  } else {
+    expect apart.messages == one_pair
+    expect joined.exit_code == 0 and not joined.messages.contains("dependent")
+  }
+}
+
 test "that warning counts the set's other points" with scenarios {
   edge = "$FACE f 1 2 3\n{origin}GRID,2,,1.\nGRID,3,,2.\n"
   ended =

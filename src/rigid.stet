@@ -1,14 +1,15 @@
-// A rigid element makes some components of its listed points depend on its independent point. A
-// solver rejects a component that's dependent twice, so joining mustn't bring that about.
+// A rigid element makes some components of its points depend on others. A solver rejects a
+// component that's dependent twice, so joining mustn't bring that about.
 import ./cards { Card, Field }
 import ./chains
 import ./decks { Deck }
 import ./ids { Id, Item }
 import ./seams { Refusal }
 
-// Where things are among an RBE2's fields.
-const components_field = 1
-const first_dependent_field = 2
+// Where things are among a card's fields.
+const rbe2_components_field = 1
+const rbe2_first_dependent_field = 2
+const rbe3_reference_field = 1
 
 // The element is in the point's own deck.
 pub data Dependence { element: Id, point: Item, component: u8 }
@@ -76,7 +77,7 @@ fn find_dependences(models: [Deck], points: Set<Item>) -> List<Dependence> {
       invariant earlier.is_prefix_of(dependences)
       invariant every done in model.cards[..at] { lists_all(dependences, deck, done, points) }
 
-      if card.card_type is :rbe2 { dependences.extend(dependences_on(deck, card, points)) }
+      if card.card_type.is_rigid() { dependences.extend(dependences_on(deck, card, points)) }
     }
   }
 
@@ -84,27 +85,30 @@ fn find_dependences(models: [Deck], points: Set<Item>) -> List<Dependence> {
 }
 
 fn dependences_on(deck: Size, card: Card, points: Set<Item>) -> List<Dependence> {
-  proved require card.card_type is :rbe2
+  proved require card.card_type.is_rigid()
   claim every found in result {
     found.point.deck == deck and makes_dependent(card, found.point.id, found.component)
   }
 
   claim lists_all(result, deck, card, points)
 
-  components = card.components(components_field)
+  (start, end) = dependent_fields(card)
   var dependences = List<Dependence>()
-  for at in first_dependent_field..card.fields.size {
-    invariant every done in first_dependent_field..at {
-      if card.fields[done] is :reference(listed) and points.has(Item { deck, id: listed }) {
-        every component in components {
-          is_listed(dependences, Item { deck, id: listed }, component)
-        }
+  for at in start..end {
+    invariant every done: Int, listed: Id, component: u8 {
+      if done < at
+          and points.has(Item { deck, id: listed })
+          and makes_dependent_at(card, done, listed, component) {
+        is_listed(dependences, Item { deck, id: listed }, component)
       }
     }
 
     id = card.reference(at) else continue
     point = Item { deck, id }
     if not points.has(point) { continue }
+
+    components =
+      card.components(if card.card_type is :rbe2 { rbe2_components_field } else { at + 1 })
     dependences.extend(components.map(component => Dependence {
       element: card.id,
       point,
@@ -113,6 +117,18 @@ fn dependences_on(deck: Size, card: Card, points: Set<Item>) -> List<Dependence>
   }
 
   dependences
+}
+
+// Returns the start and the end of the fields whose points are dependent.
+fn dependent_fields(card: Card) -> (Size, Size) {
+  if card.card_type is :rbe2 { return (rbe2_first_dependent_field, card.fields.size) }
+
+  um = card.fields.find_where(field => field is :value(text) and text.equals_no_case_ascii("UM"))
+  if um is some(at) {
+    (at, card.fields.size)
+  } else {
+    (rbe3_reference_field, rbe3_reference_field + 1)
+  }
 }
 
 fn overconstrained(models: [Deck], a: Dependence, b: Dependence) -> Refusal {
@@ -141,13 +157,33 @@ pub spec fn is_dependent(models: [Deck], point: Item, component: u8) -> Bool {
     and any card in models[point.deck].cards { makes_dependent(card, point.id, component) }
 }
 
-// After its own number, an RBE2 has GN, CM and then the dependent points. A component is a digit.
 spec fn makes_dependent(card: Card, point: Id, component: u8) -> Bool {
-  card.card_type is :rbe2
-    and component is '1'..='6'
-    and card.fields.get(1) is some(:value(digits))
+  any at in 0..card.fields.size { makes_dependent_at(card, at, point, component) }
+}
+
+// After its own number, an RBE2 has GN, CM and then the dependent points. An RBE3 has a blank and
+// then its dependent point, unless it has UM, which they follow instead. Each of an RBE3's has its
+// components after it.
+spec fn makes_dependent_at(card: Card, at: Int, point: Id, component: u8) -> Bool {
+  card.fields.get(at) == Field.reference(point) and match card.card_type {
+    :rbe2 => at >= 2 and has_component(card, 1, component)
+    :rbe3 => has_component(card, at + 1, component)
+      and if has_um_before(card, card.fields.size) { has_um_before(card, at) } else { at == 1 }
+    else => false
+  }
+}
+
+// A component is a digit.
+spec fn has_component(card: Card, at: Int, component: u8) -> Bool {
+  component is '1'..='6'
+    and card.fields.get(at) is some(:value(digits))
     and digits.bytes.has(component)
-    and any at in 2..card.fields.size { card.fields[at] == Field.reference(point) }
+}
+
+spec fn has_um_before(card: Card, end: Int) -> Bool {
+  any at in 0..end {
+    card.fields.get(at) is some(:value(text)) and text.equals_no_case_ascii("UM")
+  }
 }
 
 spec fn are_by_kept_point(

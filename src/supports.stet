@@ -102,7 +102,7 @@ fn find_clashes(models: [Deck], points: Map<Item, Item>) -> List<Clash> {
   proved require rigid.are_compatible(models, points)
   claim lists_clashes(result, models, points)
 
-  if not models.any(model => model.cards.any(card => card.card_type is :rbe2)) { return [] }
+  if not models.any(model => model.cards.any(card => card.card_type.is_rigid())) { return [] }
 
   holds = find_holds(models, chains.all_joined(points))
   if holds.is_empty() { return [] }
