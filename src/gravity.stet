@@ -148,6 +148,39 @@ fn check_load(
   }
 }
 
+// Returns the LOADs that had no GRAV, and gain gravity through two or more members. That's right
+// for accelerations along different axes, so it's only warned of.
+pub fn find_loads_gaining_several(models: [Deck], joins: Map<Item, Item>) -> List<Item> {
+  if joins.is_empty() { return [] }
+
+  own = Set.of(sets_with_gravity(models))
+  sources = find_sources(models, joins)
+  var loads = List<Item>()
+  for deck, model in models {
+    for card in model.cards {
+      if card.card_type is :load and is_gaining_several(joins, own, sources, deck, card) {
+        loads.push(Item { deck, id: card.id })
+      }
+    }
+  }
+
+  loads
+}
+
+fn is_gaining_several(
+  joins: Map<Item, Item>,
+  own: Set<Item>,
+  sources: Map<Item, Item>,
+  deck: Size,
+  card: Card,
+) -> Bool {
+  members = card.references().map(id => Item { deck, id })
+  if members.any(member => own.has(member)) { return false }
+
+  gaining = members.filter(member => sources.has(joins.get(member) else member))
+  gaining.any(member => member != gaining[0])
+}
+
 pub spec fn has_gravity(models: [Deck], set: Item) -> Bool {
   set.deck < models.size
     and any card in models[set.deck].cards { card.card_type is :grav and card.id == set.id }

@@ -129,6 +129,13 @@ fn Model.gravity_source(self, set: Part) -> Part? {
   copy (try @whole(set).first_where(card => card.entry is :gravity(_))).set
 }
 
+fn Model.gains_gravity_twice(self, card: Card) -> Bool {
+  :combination(numbers) = card.entry else return false
+  members = numbers.map(number => Part { ..card.set, number })
+  members.all(set => @gravity(set) is none)
+    and members.count(set => @gravity_source(set) is not none) >= 2
+}
+
 fn Model.holds_dependent(self, card: Card) -> Bool {
   card.entry is :support(3, _)
     and card.set.deck != @rigid_deck
@@ -220,6 +227,12 @@ fn expect_run(model: Model) {
     expect ended.stderr.contains("{subject} is now {number},") == (number != set.number)
     expect ended.stderr.contains("{subject} holds")
       == model.cards.any(card => card.set == set and model.holds_dependent(card))
+    expect ended.stderr.count("warning: LOAD {set.number} of t{set.deck} had no GRAV")
+      == model.cards.count(
+        card => card.set.deck == set.deck
+          and card.set.number == set.number
+          and model.gains_gravity_twice(card)
+      )
   }
 }
 
@@ -241,4 +254,20 @@ test "the draws meet every refusal, and gravity that's left out" {
 
   expect seen.keys().sorted()
     == ["GRAV cards", "SPC", "chain", "combination", "dependent", "left out", "reaches a GRAV"]
+}
+
+// Few draws get that far, so these are sought out.
+test "drawn LOADs that gain gravity twice are warned of" with scenarios {
+  var rng = random.new(1), found = List<Model>()
+  while found.size < 3 {
+    model = draw(edit rng)
+    if model.cards.any(card => model.gains_gravity_twice(card))
+        and model.cards.all(card => model.refusals(card).is_empty()) {
+      found.push(model)
+    }
+  }
+
+  scenarios.run(main.main, autostart: false, () => {
+    for model in found { expect_run(model) }
+  })
 }

@@ -255,6 +255,55 @@ test "a LOAD may gain its first GRAV, but not another" with scenarios {
   )
 }
 
+fn gained(load: Str) -> Text {
+  "warning: {load} had no GRAV, and gains gravity through two or more members, which will add up\n"
+}
+
+test "a LOAD that gains gravity through two members is accepted, with a warning" with scenarios {
+  ended = run(
+    [
+      "{origin}{force(1)}FORCE,2,1,,10.,0.,0.,1.\nLOAD,10,1.,1.,1,1.,2\n",
+      "GRAV,1,,9.81,1.,0.,0.\nGRAV,2,,9.81,0.,0.,1.\n",
+    ],
+    "--load a:1=b:1 --load a:2=b:2",
+  )
+  expect ended.exit_code == 0 and ended.messages == gained("LOAD 10 of a")
+  expect ended.deck == """
+    BEGIN BULK
+    $
+    $ ---- a ----
+    GRID    1               0.      0.      0.
+    FORCE   1       1               10.     1.      0.      0.
+    FORCE   2       1               10.     0.      0.      1.
+    LOAD    10      1.      1.      1       1.      2
+    $
+    $ ---- b ----
+    GRAV    1               9.81    1.      0.      0.
+    GRAV    2               9.81    0.      0.      1.
+    ENDDATA
+
+    """
+}
+
+test "each such LOAD gets one warning, and no other gets any" with scenarios {
+  loads = """
+    LOAD,11,1.,1.,4,1.,1,1.,2
+    ,1.,3
+    LOAD,12,1.,1.,1,1.,4
+    LOAD,13,1.,1.,1,1.,1
+    LOAD,14,1.,1.,3,0.,2
+    """
+  ended = run(
+    [
+      "{lunar(1)}{lunar(2)}{lunar(3)}LOAD,10,1.,1.,1,1.,2\n",
+      "{origin}{force(1)}{force(2)}{force(3)}{force(4)}{loads}",
+    ],
+    "--load a:1=b:1 --load a:2=b:2 --load a:3=b:3",
+  )
+  expect ended.exit_code == 0
+  expect ended.messages == gained("LOAD 11 of b") + gained("LOAD 14 of b")
+}
+
 const supported = "--mate a:f=b:f --constraint a:1=b:4"
 
 test "two decks can't hold a joined point at different values in one set" with scenarios {
@@ -289,6 +338,14 @@ test "a deck's own two values are left to it, unless another deck holds that com
   twice = "{on_face}SPC,1,1,3,1.,1,3,2.\n"
   expect run([twice, "{on_face}SPC,4,1,2,1."], supported).exit_code == 0
   expect run([twice, "{on_face}SPC,4,1,3,{each("1.", "2.")}"], supported).exit_code == 1
+}
+
+test "supports in different members of an SPCADD are left to the solver" with scenarios {
+  ended = run(
+    ["{on_face}SPC1,1,1,1\nSPC1,2,3,1\nSPCADD,3,1,2\n", "{on_face}SPC,1,1,3,.002\n"],
+    "--mate a:f=b:f --constraint a:1=b:1",
+  )
+  expect ended.exit_code == 0 and ended.messages == one_pair
 }
 
 const spider = "{on_face}GRID,2,,1.,0.,0.\nRBE2,1,2,123,1\nSPC1,1,123456,2\n"

@@ -213,6 +213,14 @@ fn run(options: Options) {
   for seam in joined.seams { report_seam(assembly.decks, seam) }
   warn_of_renumbered_sets(assembly)
   warn_of_clashes(assembly.decks, clashes)
+  warn_of_gained_gravity(assembly.decks, set_joins)
+}
+
+fn warn_of_gained_gravity(models: [Deck], set_joins: Map<Item, Item>) {
+  for item in gravity.find_loads_gaining_several(models, set_joins) {
+    load = "LOAD {item.id.number} of {models[item.deck].name}"
+    warn("{load} had no GRAV, and gains gravity through two or more members, which will add up")
+  }
 }
 
 // A test support may hold a whole face, so a set gets one line for each deck that it clashes with.
