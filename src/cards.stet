@@ -106,6 +106,11 @@ pub fn parse(raw: RawCard, points: [IdNumber]) -> Card {
     }
   }
 
+  // An RBE3's points are its references, so its weights and components stay as they were written.
+  claim if succeeds and result.card_type is :rbe3 {
+    every at, field in result.fields { field.is_point_if(is_rbe3_point(raw, at + 1)) }
+  }
+
   (card_type, id) = identify(raw)
   var fields = List<Field>()
   for index, slot in card_type.slots { fields.push(parse_field(raw, index + 1, slot, id)) }
@@ -141,6 +146,7 @@ pub fn parse(raw: RawCard, points: [IdNumber]) -> Card {
     }
   }
 
+  prove if card_type is :rbe3 { fields.size + 1 >= raw.fields.size }
   while fields.last() == Field.value("") { _ = fields.pop() }
   Card { card_type, id, fields, line: raw.line, comments: raw.comments }
 }

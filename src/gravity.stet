@@ -151,14 +151,27 @@ fn check_load(
 // Returns the LOADs that had no GRAV, and gain gravity through two or more members. That's right
 // for accelerations along different axes, so it's only warned of.
 pub fn find_loads_gaining_several(models: [Deck], joins: Map<Item, Item>) -> List<Item> {
+  claim every load: Item { result.has(load) == is_gainer(models, joins, load) }
+
   if joins.is_empty() { return [] }
 
   own = Set.of(sets_with_gravity(models))
   sources = find_sources(models, joins)
   var loads = List<Item>()
   for deck, model in models {
-    for card in model.cards {
-      if card.card_type is :load and is_gaining_several(joins, own, sources, deck, card) {
+    invariant every load: Item {
+      loads.has(load) == (load.deck < deck and is_gainer(models, joins, load))
+    }
+
+    spec earlier = loads
+    for at, card in model.cards {
+      invariant earlier.is_prefix_of(loads)
+      invariant every load in loads { load.deck <= deck and is_gainer(models, joins, load) }
+      invariant every done in model.cards[..at] {
+        if gains_several(models, joins, deck, done) { loads.has(Item { deck, id: done.id }) }
+      }
+
+      if card.card_type is :load and is_gaining_several(models, joins, own, sources, deck, card) {
         loads.push(Item { deck, id: card.id })
       }
     }
@@ -168,16 +181,33 @@ pub fn find_loads_gaining_several(models: [Deck], joins: Map<Item, Item>) -> Lis
 }
 
 fn is_gaining_several(
+  models: [Deck],
   joins: Map<Item, Item>,
   own: Set<Item>,
   sources: Map<Item, Item>,
   deck: Size,
   card: Card,
 ) -> Bool {
+  proved require card.card_type is :load and are_sources(sources, models, joins)
+  proved require every set: Item { own.has(set) == has_gravity(models, set) }
+  claim result == gains_several(models, joins, deck, card)
+
   members = card.references().map(id => Item { deck, id })
+  prove every id: Id {
+    members.has(Item { deck, id }) == card.fields.has(Field.reference(id))
+  }
+
   if members.any(member => own.has(member)) { return false }
 
   gaining = members.filter(member => sources.has(joins.get(member) else member))
+  prove every set: Item {
+    gaining.has(set) == (members.has(set) and meets_gravity(models, joins, set))
+  }
+
+  prove every set in gaining {
+    set.deck == deck and card.fields.has(Field.reference(set.id))
+  }
+
   gaining.any(member => member != gaining[0])
 }
 
@@ -247,5 +277,32 @@ spec fn gains_more(models: [Deck], joins: Map<Item, Item>, deck: Size, card: Car
       and not has_gravity(models, member)
       and has_gravity(models, source)
       and (joins.get(source) else source) == (joins.get(member) else member)
+  }
+}
+
+spec fn is_gainer(models: [Deck], joins: Map<Item, Item>, load: Item) -> Bool {
+  load.deck < models.size and any card in models[load.deck].cards {
+    card.id == load.id and gains_several(models, joins, load.deck, card)
+  }
+}
+
+// None of a LOAD's members has gravity, and two of them each become one set with a set that has.
+spec fn gains_several(models: [Deck], joins: Map<Item, Item>, deck: Size, card: Card) -> Bool {
+  card.card_type is :load
+    and (every id: Id {
+      not (card.fields.has(Field.reference(id)) and has_gravity(models, Item { deck, id }))
+    })
+    and any a: Id, b: Id {
+      a != b
+        and card.fields.has(Field.reference(a))
+        and card.fields.has(Field.reference(b))
+        and meets_gravity(models, joins, Item { deck, id: a })
+        and meets_gravity(models, joins, Item { deck, id: b })
+    }
+}
+
+spec fn meets_gravity(models: [Deck], joins: Map<Item, Item>, set: Item) -> Bool {
+  any source: Item {
+    has_gravity(models, source) and (joins.get(source) else source) == (joins.get(set) else set)
   }
 }
