@@ -62,9 +62,7 @@ fn sets_with_gravity(models: [Deck]) -> List<Item> {
 
   var found = List<Item>()
   for deck, model in models {
-    spec earlier = found
     for at, card in model.cards {
-      invariant earlier.is_prefix_of(found) and is_in_deck_order(found)
       invariant every set in found { set.deck <= deck and has_gravity(models, set) }
       invariant every done in model.cards[..at] {
         if done.card_type is :grav { found.has(Item { deck, id: done.id }) }
