@@ -36,8 +36,12 @@ It has one load case over the whole lander, which case control selects by `LOAD 
 - **A joined set** has all its parts' forces, moments, pressures and supports, but only the GRAV cards
   of the earliest deck that has any. It's refused if another deck's gravity differs, if a LOAD that
   has gravity would gain more, or if two decks hold a joined point's component at different values.
-- **A support on a component that's dependent in another deck's RBE2** is refused if `--constraint`
-  names its set, and otherwise gets a warning.
+  A LOAD that had no gravity gets a warning if it gains some through two or more members.
+- **A rigid element** is an RBE2 or an RBE3. What's dependent in an RBE3 is its reference point's
+  components, or those of its `UM` if it has one. A join is refused if it would make a component
+  dependent in two decks.
+- **A support on a component that's dependent in another deck's rigid element** is refused if
+  `--constraint` names its set, and otherwise gets a warning.
 - **The map** is CSV, with a row for every identifier. In `legs,point,1,9,joined,deck,9`, point 1 of
   `legs` is now point 9, because it was joined to point 9 of `deck`. Others are `kept` or `renumbered`.
 - **Fields** may be narrow (8 characters), wide (16) or separated by commas, and cards may be
@@ -56,7 +60,7 @@ To add a type, give it a row in [src/card_types.stet](src/card_types.stet), and 
 |-|-|
 | point | GRID |
 | frame | CORD2R, CORD2C, CORD2S |
-| element | CROD, CBAR, CBEAM, CBUSH, CTRIA3, CQUAD4, CTETRA, CPENTA, CHEXA, CONM2, RBE2 |
+| element | CROD, CBAR, CBEAM, CBUSH, CTRIA3, CQUAD4, CTETRA, CPENTA, CHEXA, CONM2, RBE2, RBE3 |
 | property | PROD, PBAR, PBARL, PBEAM, PBEAML, PBUSH, PSHELL, PCOMP, PSOLID |
 | material | MAT1, MAT8 |
 | constraint | SPC, SPC1, SPCADD |
@@ -66,6 +70,7 @@ To add a type, give it a row in [src/card_types.stet](src/card_types.stet), and 
 about 11 seconds and 2.6 GB. Matching slows down if the tolerance spans many of a face's points. Two
 faces of 90,000 points took 27 seconds to refuse, with a tolerance of 150 times their spacing.
 A load case with a million pressures, and supports on 490,000 joined points, took 13 seconds and 3.1 GB.
+Half a million RBE3s, and one more over as many joined points, took 12 seconds and 2.3 GB.
 
 ## How far it's checked
 The proofs say what's true of a run that succeeds. That sound decks are accepted is only tested.
@@ -81,6 +86,9 @@ The proofs say what's true of a run that succeeds. That sound decks are accepted
 - Once a file is split into cards and fields, and each PLOAD4's range into its cards, the deck has a
   card with each one's number. Finding a card's references moves no field, up to any list of points.
   The rest of an RBE2 or an SPC1 is only tested.
+- Once an RBE3 is split into fields, its references are exactly its points: the reference point, and
+  those of its groups and its `UM`. Its weights, components and blanks stay in their places. Which
+  spellings are reals, and so start a group, is only tested.
 - The text that's made for each card is in the joined deck, at the start of a line, unless it's a
   point that was joined to another, or a GRAV whose set has one from an earlier deck. That it's there
   as many times as the card was is only tested.
@@ -97,6 +105,8 @@ The proofs say what's true of a run that succeeds. That sound decks are accepted
   chain of such options leads from one to the other, whatever their numbers.
 - No force, moment, pressure or support is left out. Of the cards that are chosen for writing, a set's
   GRAVs are all from one deck, the earliest that has any.
+- The LOADs that are picked for a warning are just those that had no GRAV, and gain gravity through
+  two or more members. Printing it is only tested.
 
 **Proved, of values:**
 - A field is laid out as it was written if there's room for it. A respelled number has the same sign
@@ -113,8 +123,8 @@ joined, or two sets of one deck. It's also proved that a refusal comes before an
 
 Every run also checks for the faults below. Once the cards are read, it's proved that each check
 refuses every such model, and no other:
-- A component of a point is dependent in two decks' RBE2s.
-- A joined set holds a component that's dependent in another deck's RBE2.
+- A component of a point is dependent in two decks' rigid elements.
+- A joined set holds a component that's dependent in another deck's rigid element.
 - Two decks hold one component at different values in one joined set. Which spellings are one value
   is only tested.
 - A gravity that would be left out differs too much from the kept one, as the program works them out.
@@ -126,7 +136,9 @@ refuses every such model, and no other:
   continued cards in every form and mix of widths, and values that spill past a line's end.
 - That a deck that's cut off after `BEGIN BULK` is refused, and that nothing after `ENDDATA` changes
   its cards or faces.
-- Which of a card's fields are references, and reading lists of points, `THRU` and `$FACE`.
+- Which fields of the other cards are references, and reading lists of points, `THRU` and `$FACE`.
+- That an RBE3 is refused unless it fits its layout. A test changes each field of drawn cards, and
+  compares what's accepted with a plain model.
 - Which cards a PLOAD4's range becomes.
 - The arithmetic of coordinate systems, distances and directions, and reading permanent constraints.
   A test draws points on, near and far from the axes of cylinders and spheres.
@@ -137,7 +149,7 @@ refuses every such model, and no other:
 - That the two files are in order and hold nothing extra, that each is replaced whole, even in a
   crash, and that a full disk changes neither.
 
-One test draws decks with all 34 types of card, runs the whole command, and checks every field and
+One test draws decks with all 35 types of card, runs the whole command, and checks every field and
 row that it writes. Another draws loads, supports and options, and compares the cards, warnings and
 refusals with a plain model's. No solver has read the output, and the card layouts haven't been
 compared with a solver's manual.
