@@ -73,29 +73,30 @@ A load case with a million pressures, and supports on 490,000 joined points, too
 Half a million RBE3s, and one more over as many joined points, took 12 seconds and 2.3 GB.
 
 ## How far it's checked
-The proofs say what's true of a run that succeeds. That sound decks are accepted is only tested.
+The proofs start from cards that have been read, and end before their fields are put on lines. They say
+what's true of a run that succeeds. Reading, writing and that sound decks are accepted are only tested,
+except as said below.
 
 **Proved, of references and numbers:**
-- Once a card's references are found, each leads to a card of its own deck, and is rewritten to the
-  number that this card gets. Renumbering changes no other field.
-- Every identifier of every deck has a number in the joined deck. It also has a row in the map, with
-  that number and whether it was kept, renumbered or joined.
-- Two things get one number only if they were joined. Anything that wasn't joined keeps its number,
-  unless something else had the same one and has kept it.
+- Each reference leads to a card of its own deck, and is rewritten to that card's new number.
+  Renumbering changes no other field.
+- Every identifier has a number in the joined deck. Its row in the map gives that number, and says
+  whether it was kept, renumbered or joined.
+- Two things of one kind share a number only if they were joined. Anything that wasn't joined keeps
+  its number, unless something else had the same one and has kept it.
 - The search for a new number only gives up if every number of that kind is taken.
-- Once a file is split into cards and fields, and each PLOAD4's range into its cards, the deck has a
-  card with each one's number. Finding a card's references moves no field, up to any list of points.
-  The rest of an RBE2 or an SPC1 is only tested.
-- Once an RBE3 is split into fields, its references are exactly its points: the reference point, and
-  those of its groups and its `UM`. Its weights, components and blanks stay in their places. Which
-  spellings are reals, and so start a group, is only tested.
-- The text that's made for each card is in the joined deck, at the start of a line, unless it's a
-  point that was joined to another, or a GRAV whose set has one from an earlier deck. That it's there
-  as many times as the card was is only tested.
+- Every card is in the joined deck, except a point that was joined to another, and a GRAV whose set
+  has one from an earlier deck. That a repeated card is there as many times is only tested.
 
-**Proved, of joining,** given where each face's points were placed and how distance is measured:
-- Each `--mate` pairs points of the two faces that it names. It pairs all that are within the
-  tolerance, both in distance and along each axis, and none that are farther apart.
+**Proved, of reading a card** that has been split into fields:
+- Its deck gets a card with the same number.
+- Telling its references from its values moves no field. An RBE2's or an SPC1's list of points, and
+  what follows that list, are only tested.
+- An RBE3's references are exactly its points: the reference point, and those of its groups and its
+  `UM`. Its weights, components and blanks stay in their places.
+
+**Proved, of joining points,** taking their positions and distances as the program works them out:
+- Each `--mate` pairs just the points of its two faces that are within the tolerance of each other.
 - The two points of each pair become one. Two points only become one if a chain of such pairs leads
   from one to the other, so separate mates stay separate even in one place.
 - The point that takes another's place is from an earlier deck, and isn't itself left out.
@@ -103,47 +104,52 @@ The proofs say what's true of a run that succeeds. That sound decks are accepted
 **Proved, of sets:**
 - The two sets that each `--load` or `--constraint` names become one. Two sets only become one if a
   chain of such options leads from one to the other, whatever their numbers.
-- No force, moment, pressure or support is left out. Of the cards that are chosen for writing, a set's
-  GRAVs are all from one deck, the earliest that has any.
-- The LOADs that are picked for a warning are just those that had no GRAV, and gain gravity through
-  two or more members. Printing it is only tested.
+- No force, moment, pressure or support is left out. A set's GRAV cards all come from one deck, the
+  earliest that has any.
+- The search for LOADs to warn of finds just those that had no GRAV, and gain gravity through two or
+  more members.
 
 **Proved, of values:**
-- A field is laid out as it was written if there's room for it. A respelled number has the same sign
-  and the same digit in every place, an integer stays an integer, and a real has a decimal point.
+- A value keeps its spelling if there's room for it. A respelled number has the same sign and the same
+  digit in every place. An integer stays an integer, and a respelled real has a decimal point.
   [src/numerals.stet](src/numerals.stet) says what a number's text means.
 - A card is narrow if all its fields fit 8 columns, as written or respelled, and otherwise wide if
   they fit 16. It only gets commas if they don't. No field is longer than its columns.
 
-**Checked on every run,** with a proof that the run is refused otherwise: each mate has at least
-one pair, no chain of mates moves a point farther than the tolerance, no two points of one deck
-become one, joined points have matching displacement systems and permanent constraints, and none of
-their directions, as the program works them out, turns by more than one degree. Nor is a combination
-joined, or two sets of one deck. It's also proved that a refusal comes before any file is changed.
+**Checked on every run.** It's proved that a refusal comes before any file is changed, and that a run
+is refused if:
+- A mate pairs no points.
+- A chain of mates would move a point farther than the tolerance.
+- Two points or two sets of one deck would become one, or a LOAD or an SPCADD would be joined.
+- Joined points differ in their displacement systems (CD) or their permanent constraints (PS).
+- A point's displacement directions would turn by more than one degree. This doesn't cover a force,
+  moment, mass or bush that has a cylindrical or spherical system of its own. Near that system's axis,
+  joining can turn it with no warning, as [REVIEWS.md](REVIEWS.md) shows.
 
-Every run also checks for the faults below. Once the cards are read, it's proved that each check
-refuses every such model, and no other:
+For the faults below, it's also proved that the check refuses no model that's free of them:
 - A component of a point is dependent in two decks' rigid elements.
 - A joined set holds a component that's dependent in another deck's rigid element.
-- Two decks hold one component at different values in one joined set. Which spellings are one value
-  is only tested.
-- A gravity that would be left out differs too much from the kept one, as the program works them out.
-- A LOAD that reaches a GRAV would gain one through a member that had none.
-- A combination has no member, has a combination as a member, or shares its set.
+- Two decks hold one component at different values in one joined set.
+- A gravity that would be left out differs too much from the kept one, or one of the two can't be
+  worked out.
+- A LOAD that already has gravity would gain more through a member that had none.
+- A LOAD or an SPCADD has no member, has another as a member, or shares its set with another card.
 
 **Only tested:**
 - Splitting lines into fields, continuations, and putting fields into their columns. Tests draw
   continued cards in every form and mix of widths, and values that spill past a line's end.
 - That a deck that's cut off after `BEGIN BULK` is refused, and that nothing after `ENDDATA` changes
   its cards or faces.
-- Which fields of the other cards are references, and reading lists of points, `THRU` and `$FACE`.
+- That each card, even an RBE3, goes into its deck with the type and the fields that were read.
+- Which fields are references on cards other than RBE3, and reading lists of points, `THRU` and `$FACE`.
 - That an RBE3 is refused unless it fits its layout. A test changes each field of drawn cards, and
   compares what's accepted with a plain model.
+- Which spellings are reals, and so start an RBE3's group, and which are one value in a support.
 - Which cards a PLOAD4's range becomes.
 - The arithmetic of coordinate systems, distances and directions, and reading permanent constraints.
   A test draws points on, near and far from the axes of cylinders and spheres.
 - Adding up a set's gravity, and refusing to do so in a cylindrical or spherical system.
-- The warnings.
+- The warnings, apart from that search for LOADs.
 - That no spelling is shorter than the one that's chosen.
 - That each deck is read from its own file, and each output goes to its own.
 - That the two files are in order and hold nothing extra, that each is replaced whole, even in a
