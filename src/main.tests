@@ -560,3 +560,101 @@ test "a faulty RBE3 is refused with its file and line" with scenarios {
     expect_failure("b.bdf -o out -m map", 1, "b.bdf:5: {message}")
   })
 }
+
+// Expects a deck to be refused when its face is mated to one point, which is at `target`.
+fn expect_refused_move(target: Str, deck: Str, options: Str, message: Str) {
+  with_tool(() => {
+    write_file("hub.bdf", "$FACE f 1\nGRID,1,,{target}\n")
+    write_file("b.bdf", deck)
+    expect_failure("hub.bdf b.bdf --mate hub:f=b:f -o out -m map {options}", 1, message)
+  })
+}
+
+test "joining can't swing a bush's stiff axis" with scenarios {
+  deck = """
+    $FACE f 1
+    GRID,1,,0.,0.,0.
+    GRID,2,,.2,0.,0.
+    CBUSH,1,1,1,2,0.,0.,1.
+    PBUSH,1,K,1.+6,10.,10.
+    """
+  message = "CBUSH 1 of b: joining would change the vector between its points by more than half"
+  expect_refused_move(".2,.3,0.", deck, "--tolerance 0.5", message)
+}
+
+test "joining can't push a solid's tip through its base" with scenarios {
+  deck = """
+    $FACE f 4
+    GRID,1,,0.,0.,0.
+    GRID,2,,5.,0.,0.
+    GRID,3,,0.,5.,0.
+    GRID,4,,1.,1.,.2
+    CTETRA,1,1,1,2,3,4
+    PSOLID,1,1
+    MAT1,1,7.+4,,.3
+    """
+  message = "CTETRA 1 of b: joining would change the volume at its point 1 by more than half"
+  expect_refused_move("1.,1.,-.1", deck, "--tolerance 0.5", message)
+}
+
+test "joining can't turn a shell over" with scenarios {
+  deck = """
+    $FACE f 3
+    GRID,1,,0.,0.,0.
+    GRID,2,,4.,0.,0.
+    GRID,3,,2.,.2,0.
+    CTRIA3,1,1,1,2,3
+    PSHELL,1,1,.1
+    MAT1,1,7.+4,,.3
+    """
+  message = "CTRIA3 1 of b: joining would change the area vector at its point 1 by more than half"
+  expect_refused_move("2.,-.1,0.", deck, "--tolerance 0.5", message)
+}
+
+test "a rod may move whole, and a bush with a CID or an RBE2 may have any length" with scenarios {
+  with_tool(() => {
+    write_file("a.bdf", "$FACE f 1 2\nGRID,1,,0.,.3,0.\nGRID,2,,.55,.3,0.\n")
+    write_file(
+      "b.bdf",
+      """
+        $FACE f 1 2
+        GRID,1,,0.,0.,0.
+        GRID,2,,.55,0.,0.
+        GRID,3,,-10.,0.,0.
+        GRID,4,,0.,0.,0.
+        GRID,5,,.55,.3,0.
+        CROD,1,1,1,2
+        CROD,2,1,1,3
+        CBUSH,3,2,1,4,,,,0
+        RBE2,4,2,123456,5
+        PROD,1,1,1.
+        PBUSH,2,K,1.+6
+        MAT1,1,7.+4,,.3
+        """,
+    )
+    expect run_command("{mated} --tolerance 0.5").exit_code == 0
+    expect read_file("out") == """
+      BEGIN BULK
+      $
+      $ ---- a ----
+      GRID    1               0.      .3      0.
+      GRID    2               .55     .3      0.
+      $FACE a:f 1 2
+      $
+      $ ---- b ----
+      GRID    3               -10.    0.      0.
+      GRID    4               0.      0.      0.
+      GRID    5               .55     .3      0.
+      CROD    1       1       1       2
+      CROD    2       1       1       3
+      CBUSH   3       2       1       4                               0
+      RBE2    4       2       123456  5
+      PROD    1       1       1.
+      PBUSH   2       K       1.+6
+      MAT1    1       7.+4            .3
+      $FACE b:f 1 2
+      ENDDATA
+
+      """
+  })
+}
