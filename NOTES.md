@@ -20,6 +20,7 @@
 12. A joined set has every force, moment, pressure and support of its parts exactly once, and at most
     one deck's gravity.
 13. An RBE3 names the same points after renumbering, with the same weights and components.
+14. Joining never collapses a rod, bar, beam, shell or solid, or turns one inside out.
 
 ## Other rules
 Reading:
@@ -78,6 +79,11 @@ Joining:
 - Each of the dropped point's three directions has to be within one degree of the kept point's.
   Within 1e-9 of the axis, the angle about it is 0 in the point's own system. Within 1e-9 of a
   sphere's centre, both angles are.
+- A magnitude of an element counts as zero, and so isn't compared, if the element is no thicker there
+  than about 1e-14 of its largest coordinate. A change of exactly half is accepted. A CBUSH with only
+  one point has no vector.
+- An element with a corner that moves is refused if another of its corners can't be placed, as when
+  its system has three points on one line. A point that's joined in its own place doesn't move.
 - The rigid elements are RBE2 and RBE3. An RBE3 makes its reference point's components dependent, or
   if it has `UM`, those of its pairs instead. Being in one of its groups makes nothing dependent.
 - Joins that would make a component dependent in rigid elements of two decks are refused, even through

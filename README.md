@@ -29,6 +29,13 @@ It has one load case over the whole lander, which case control selects by `LOAD 
   mistyped face. `$ FACE`, with a space, starts a plain comment.
 - **`--mate DECK:FACE=DECK:FACE`** joins the points of two faces that are within `--tolerance` of
   each other in basic coordinates. That's 0.0001 by default, in the decks' units, which have to agree.
+- **A join that would spoil an element is refused.** All the joins together may change each of these
+  by at most half of its old magnitude, unless that was zero. Midside points don't count, and a rigid
+  element or a CBUSH with a CID, even 0, may have any length.
+  - The vector between the points of a CROD, a CBAR, a CBEAM, or a CBUSH with a blank CID. Such a
+    CBUSH's may also turn by at most one degree.
+  - The area vector at each corner of a shell, which is the cross product of its two edges.
+  - The signed volume that the three edges span at each corner of a solid.
 - **`--load DECK:SET=DECK:SET`** makes two decks' load sets one, with the number that the earliest
   deck's gets. **`--constraint`** does the same for constraint sets. Both may be repeated, and need no
   `--mate`. Other sets stay apart, even with one number. A LOAD or an SPCADD can't be joined, so join

@@ -50,6 +50,10 @@ pub fn degrees_between(a: Vector, b: Vector) -> F64 {
   a.cross(b).length().atan2(a.dot(b)).to_degrees()
 }
 
+const max_turn_degrees = 1.0
+
+pub fn are_aligned(a: Vector, b: Vector) -> Bool { degrees_between(a, b) <= max_turn_degrees }
+
 // With exact arithmetic the distance would be enough, but a gap under about 1e-154 loses digits
 // when it's squared.
 pub spec fn coincide(a: Vector, b: Vector, tolerance: F64) -> Bool {
@@ -138,13 +142,16 @@ fn locate_one(deck: Deck, id: Id, edit known: Map<Id, Frame>) -> Point {
   claim if succeeds { result.id == id and result.position.is_finite() }
 
   card = deck.card(id)
-  position =
-    position_at(card, coordinates_field, resolve(deck, card.reference(frame_field), edit known))
+  position = position_of(deck, card, edit known)
   system = card.reference(displacement_field)
   is_fluid = system is none and card.value(displacement_field).to_int() == -1
   displacement: Frame? = if is_fluid { none } else { resolve(deck, system, edit known) }
 
   Point { id, position, displacement, fixed: card.components(fixed_field) }
+}
+
+pub fn position_of(deck: Deck, grid: Card, edit known: Map<Id, Frame>) -> Vector {
+  position_at(grid, coordinates_field, resolve(deck, grid.reference(frame_field), edit known))
 }
 
 // Returns the sum of a load set's GRAV cards, in basic coordinates.

@@ -6,6 +6,7 @@ import ./chains { Collapsed, Pair }
 import ./decks { Deck }
 import ./geometry { Point }
 import ./ids { Item }
+import ./moves
 import ./rigid
 import ./seams { End, Link, Mate, Refusal, Seam }
 
@@ -68,6 +69,7 @@ pub fn join(models: [Deck], mates: [Mate], tolerance: F64) -> Joining {
 
   joins = merge(models, links, tolerance)
   rigid.check_compatible(models, joins)
+  moves.check(models, joins, links)
   Joining { joins, seams: found }
 }
 
@@ -136,11 +138,9 @@ fn check_replaceable(models: [Deck], dropped: End, kept: End, tolerance: F64) {
   fail seams.cannot_join(models, dropped.item(), kept.item(), reason)
 }
 
-const max_turn_degrees = 1.0
-
 // Near the axis of a curved system, even a tiny move can turn a point's directions right around.
 fn directions_agree(dropped: Point, kept: Point) -> Bool {
   (some(a), some(b)) = (dropped.displacement, kept.displacement) else return true
   (before, after) = (a.directions_at(dropped.position), b.directions_at(kept.position))
-  [0, 1, 2].all(at => geometry.degrees_between(before[at], after[at]) <= max_turn_degrees)
+  [0, 1, 2].all(at => geometry.are_aligned(before[at], after[at]))
 }

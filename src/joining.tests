@@ -115,3 +115,45 @@ test "nothing else of an RBE3's is dependent" {
   other = each("RBE2,1,2,123,1", "RBE3,1,,1,123,1.,123,2,3\nRBE2,2,3,123,1")
   expect joined([with_cards("a", other), with_cards("b", average)], [mate(0, 1)]) == ["b1>a1"]
 }
+
+// Joins b's point 1, at the origin, to a's at `target`. `second` places b's point 2.
+fn moved(target: Str, second: Str, cards: Str) -> List<Text> {
+  joined([deck("a", target), deck("b", "", "{second}\nPBUSH,1\n{cards}")], [mate(0, 1)])
+}
+
+test "a bush with no CID may turn by a degree, and no more" {
+  expect moved(",0.,.017", ",1.", "CBUSH,7,1,1,2") == ["b1>a1"]
+  expect moved(",0.,.018", ",1.", "CBUSH,7,1,1,2") fails Refusal {
+    message: "CBUSH 7 of b: joining would turn the vector between its points by more than one degree",
+  }
+}
+
+test "a bush with a CID or just one point, and a rigid element, may shrink to nothing" {
+  card = each(
+    "CBUSH,7,1,1,2,,,,0",
+    "CBUSH,7,1,1,2,,,,5\nCORD2R,5,,0.,0.,0.,0.,0.,1.\n,1.,0.,0.",
+    "CBUSH,7,1,1",
+    "CBUSH,7,1,1,0",
+    "RBE2,7,1,123,2",
+    "RBE3,7,,1,123,1.,123,2",
+  )
+  expect moved(",.2", ",.2", card) == ["b1>a1"]
+}
+
+// Its origin is at x = 5, so that its points seem far from where they are.
+const far_cylinder = "CORD2C,5,,5.,0.,0.,5.,0.,1.\n,6.,0.,0."
+
+test "a corner that's off the face is placed by its own system" {
+  expect moved(",.2", "5,4.8,0.", "CBAR,7,1,1,2\n{far_cylinder}") == ["b1>a1"]
+  expect moved(",.2", "5,4.8,180.", "CBAR,7,1,1,2\n{far_cylinder}") fails Refusal {
+    message: "CBAR 7 of b: joining would change the vector between its points by more than half",
+  }
+}
+
+test "a corner that can't be placed is only refused if another one moves" {
+  cards = "CROD,7,1,1,2\nCORD2R,5"
+  expect moved(",0.", "5,9.", cards) == ["b1>a1"]
+  expect moved(",.2", "5,9.", cards) fails Refusal {
+    message: "CROD 7 of b: what joining would do to it can't be worked out: line 7: coordinate system 5 has its three points on one line",
+  }
+}

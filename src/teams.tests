@@ -211,6 +211,13 @@ fn Card.add_position(edit self, frame: Frame, position: Vector) {
   for coordinate in coordinates { @add_value(coordinate.to_fixed(10)) }
 }
 
+// No four sites are in one plane, or rounding their coordinates would give a flat element a shape
+// that joining then spoils.
+fn position_of(site: Int) -> Vector {
+  along = F64(site) / 4.0
+  Vec3 { x: along, y: along.powi(2), z: along.powi(3) }
+}
+
 fn frame_card(frame: Frame, parent: Frame) -> Card {
   var card = Card(frame.name, "frame", frame.number)
   card.add_frame(parent)
@@ -266,7 +273,7 @@ pub fn draw(edit rng: Rng) -> Team {
     frame = pick(edit rng, frames)
     var card = Card("GRID", "point", points[at])
     card.add_frame(frame)
-    card.add_position(frame, Vec3 { x: F64(site % 2), y: F64(site / 2 % 2), z: F64(site / 4) })
+    card.add_position(frame, position_of(site))
     card.add_frame(pick(edit rng, if is_on_face { frames[..2] } else { frames[..] }))
     card.add_value(if site % 2 == 0 { "" } else { "3" })
     cards.push(card)
