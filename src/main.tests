@@ -658,3 +658,47 @@ test "a rod may move whole, and a bush with a CID or an RBE2 may have any length
       """
   })
 }
+
+const about_z = "CORD2C,1,,0.,0.,0.,0.,0.,1.\n,1.,0.,0.\n"
+
+test "joining can't reverse a radial force" with scenarios {
+  deck = "$FACE f 1\n{about_z}GRID,1,,4.-5,0.,0.\nFORCE,1,1,1,100.,1.,0.,0.\n"
+  message = "FORCE 1 of b: joining would turn its vector at point 1 by more than one degree"
+  expect_refused_move("-4.-5,0.,0.", deck, "", message)
+}
+
+test "an axial force, and cards that are far from the axis, are joined" with scenarios {
+  with_tool(() => {
+    write_file("a.bdf", "$FACE f 1 2\nGRID,1,,-4.-5,0.,0.\nGRID,2,,2.,5.-5,0.\n")
+    write_file(
+      "b.bdf",
+      """
+        $FACE f 1 2
+        {about_z}GRID,1,,4.-5,0.,0.
+        GRID,2,,2.,0.,0.
+        FORCE,1,1,1,100.,0.,0.,1.
+        MOMENT,1,2,1,5.,1.,0.,0.
+        CONM2,1,2,1,40.,.1
+        """,
+    )
+    expect run_command(mated).exit_code == 0
+    expect read_file("out") == """
+      BEGIN BULK
+      $
+      $ ---- a ----
+      GRID    1               -4.-5   0.      0.
+      GRID    2               2.      5.-5    0.
+      $FACE a:f 1 2
+      $
+      $ ---- b ----
+      CORD2C  1               0.      0.      0.      0.      0.      1.
+      +       1.      0.      0.
+      FORCE   1       1       1       100.    0.      0.      1.
+      MOMENT  1       2       1       5.      1.      0.      0.
+      CONM2   1       2       1       40.     .1
+      $FACE b:f 1 2
+      ENDDATA
+
+      """
+  })
+}
