@@ -1,5 +1,6 @@
-// Joins points whose displacement systems are curved. Each point is drawn by its angles, so its
-// directions are known without working them out from its position, as the program has to.
+// Joins points whose displacements or cards are in curved systems. Each point is drawn by its
+// angles, so its directions are known without working them out from its position, as the program
+// has to.
 import random { Rng }
 import vectors { vec3 }
 import ./decks { Deck }
@@ -38,14 +39,16 @@ fn fields(vector: Vector) -> Text {
   [vector.x, vector.y, vector.z].map(part => part.to_fixed(18)).join(",")
 }
 
-fn Spot.deck(self, is_sphere: Bool) -> Deck {
+// The curved system is number 5.
+fn Spot.deck(self, is_sphere: Bool, displacement: Str = "5", cards: Str = "") -> Deck {
   text = """
     $FACE f 1
-    GRID,1,9,{fields(@position())},5
+    GRID,1,9,{fields(@position())},{displacement}
     {if is_sphere { "CORD2S" } else { "CORD2C" }},5,9,0.,0.,0.,0.,0.,1.
     ,{fields(turned(axes[0], 0.0, @start))}
     CORD2R,9,,1.,-2.,.5,2.,1.,3.
     ,-1.,0.,1.
+    {cards}
     """
   decks.parse("team", text)
 }
@@ -68,13 +71,13 @@ fn draw_turn(edit rng: Rng) -> F64 {
   if rng.chance(0.6) { 0.0 } else { pick(edit rng, [0.6, 0.98, 1.02, 90.0, 180.0]) }
 }
 
+const chain: List<Mate> = List.filled_by(2, deck => Mate {
+  left: Side { deck, face: "f" },
+  right: Side { deck: deck + 1, face: "f" },
+})
+
 test "a chain of points is joined unless that would turn a direction over a degree" (seed: u64) {
   var rng = random.new(seed)
-  chain = List.filled_by(2, deck => Mate {
-    left: Side { deck, face: "f" },
-    right: Side { deck: deck + 1, face: "f" },
-  })
-
   for _ in 0..20 {
     is_sphere = rng.chance(0.5)
     spots = draw_spots(edit rng)
@@ -89,6 +92,61 @@ test "a chain of points is joined unless that would turn a direction over a degr
     } else {
       expect joining.join(models, chain, 5.0) fails Refusal(refusal)
         and refusal.message.contains("CD")
+    }
+  }
+}
+
+// Returns a card at point 1, and the directions in system 5 that it depends on.
+fn draw_card(edit rng: Rng) -> (Text, List<Vector>) {
+  vector = pick(edit rng, axes[..] + [vec3(3.0, 0.0, -4.0), vec3(-1.0, 2.0, 9.0)])
+  unit = pick<Text>(edit rng, ["", "", "-200", "+200"])
+  parts = [vector.x, vector.y, vector.z].map(part => "{part}.{unit}").join(",")
+  load = pick<Text>(edit rng, ["FORCE", "MOMENT"])
+  match rng.below(8) {
+    0..=2 => ("{load},7,1,5,{pick<Text>(edit rng, ["100.", "-1.-200"])},{parts}", [vector])
+    3 => ("CONM2,7,1,5,40.", copy axes[..])
+    4 => ("CBUSH,7,1,1,2,,,,5", copy axes[..])
+    5 => ("CBUSH,7,1,1,,,,,{pick<Text>(edit rng, ["0", "9", "5"])}\n,,5", copy axes[..])
+    else => {
+      unaffected: List<Text> = [
+        "{load},7,1,9,100.,{parts}",
+        "{load},7,1,,100.,{parts}",
+        "{load},7,2,5,100.,{parts}",
+        "{load},7,1,5,0.,{parts}",
+        "{load},7,1,5,100.",
+        "CONM2,7,1,-1,40.",
+        "CBUSH,7,1,2,1,,,,5\n,,5",
+        "CBUSH,7,1,1,,,,,9\n,,-1",
+      ]
+      (pick(edit rng, unaffected), [])
+    }
+  }
+}
+
+test "a card's point is joined unless that would turn the card over a degree" (seed: u64) {
+  var rng = random.new(seed)
+  for _ in 0..20 {
+    is_sphere = rng.chance(0.5)
+    spots = draw_spots(edit rng)
+    (card, directions) = draw_card(edit rng)
+    owner = rng.below(3)
+
+    // The card keeps its own system, wherever its point goes.
+    (dropped, kept) = (spots[owner], Spot { ..spots[0], start: spots[owner].start })
+    do_agree = directions.all(local => {
+      product = dropped.direction(local, is_sphere).dot(kept.direction(local, is_sphere))
+      product / local.length_squared() >= F64(1).to_radians().cos()
+    })
+
+    models = List.filled_by(3, at => {
+      spots[at].deck(is_sphere, "", if at == owner { "GRID,2\nPBUSH,1\n{card}" } else { "" })
+    })
+
+    if do_agree {
+      expect joining.join(models, chain, 5.0).joins.size == 2
+    } else {
+      expect joining.join(models, chain, 5.0) fails Refusal(refusal)
+        and refusal.message.starts_with("{card.cut(',').0} 7 of team: ")
     }
   }
 }
