@@ -21,6 +21,7 @@
     one deck's gravity.
 13. An RBE3 names the same points after renumbering, with the same weights and components.
 14. Joining never collapses a rod, bar, beam, shell or solid, or turns one inside out.
+15. Joining never turns a force or a moment by more than one degree.
 
 ## Other rules
 Reading:
@@ -79,6 +80,8 @@ Joining:
 - Each of the dropped point's three directions has to be within one degree of the kept point's.
   Within 1e-9 of the axis, the angle about it is 0 in the point's own system. Within 1e-9 of a
   sphere's centre, both angles are.
+- The same rule on the axis holds for the system of a FORCE, a MOMENT, a CONM2 or a CBUSH. If its point
+  moves, a card whose curved system can't be worked out is refused. A load of zero can't turn.
 - A magnitude of an element counts as zero, and so isn't compared, if the element is no thicker there
   than about 1e-14 of its largest coordinate. A change of exactly half is accepted. A CBUSH with only
   one point has no vector.

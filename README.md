@@ -36,6 +36,9 @@ It has one load case over the whole lander, which case control selects by `LOAD 
     CBUSH's may also turn by at most one degree.
   - The area vector at each corner of a shell, which is the cross product of its two edges.
   - The signed volume that the three edges span at each corner of a solid.
+- **A join that would turn a card in a cylindrical or spherical system is refused,** if the turn is over
+  one degree. That goes for a FORCE's or a MOMENT's own vector, and for all three directions of a
+  CONM2's CID, or of a CBUSH's CID or OCID at its first point.
 - **`--load DECK:SET=DECK:SET`** makes two decks' load sets one, with the number that the earliest
   deck's gets. **`--constraint`** does the same for constraint sets. Both may be repeated, and need no
   `--mate`. Other sets stay apart, even with one number. A LOAD or an SPCADD can't be joined, so join
@@ -129,9 +132,7 @@ is refused if:
 - A chain of mates would move a point farther than the tolerance.
 - Two points or two sets of one deck would become one, or a LOAD or an SPCADD would be joined.
 - Joined points differ in their displacement systems (CD) or their permanent constraints (PS).
-- A point's displacement directions would turn by more than one degree. This doesn't cover a force,
-  moment, mass or bush that has a cylindrical or spherical system of its own. Near that system's axis,
-  joining can turn it with no warning, as [REVIEWS.md](REVIEWS.md) shows.
+- A point's displacement directions would turn by more than one degree.
 
 For the faults below, it's also proved that the check refuses no model that's free of them:
 - A component of a point is dependent in two decks' rigid elements.

@@ -29,10 +29,11 @@ fn turned_in_plane(x: F64, y: F64, degrees: F64) -> (F64, F64) {
 
 fn Spot.position(self) -> Vector { turned(axes[2], @tilt, @bearing).scale(@radius) }
 
-fn Spot.direction(self, axis: Vector, is_sphere: Bool) -> Vector {
+// A sphere's components are R, theta and phi, which at its pole are along z, x and y.
+fn Spot.direction(self, local: Vector, is_sphere: Bool) -> Vector {
   tilt = if is_sphere and @radius > 1e-9 { @tilt } else { 0.0 }
   bearing = if @position().xy().length() > 1e-9 { @bearing } else { @start }
-  turned(axis, tilt, bearing)
+  turned(if is_sphere { vec3(local.y, local.z, local.x) } else { local }, tilt, bearing)
 }
 
 fn fields(vector: Vector) -> Text {

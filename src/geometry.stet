@@ -96,6 +96,12 @@ pub fn Frame.directions_at(self, position: Vector) -> [Vector; 3] {
   }
 }
 
+// Returns a vector whose components are given along those directions, in basic coordinates.
+pub fn Frame.vector_at(self, position: Vector, components: Vector) -> Vector {
+  [first, second, third] = @directions_at(position)
+  first.scale(components.x) + second.scale(components.y) + third.scale(components.z)
+}
+
 // Turns two perpendicular axes in their plane, from the first toward the second.
 fn turn(first: Vector, second: Vector, radians: F64) -> (Vector, Vector) {
   (sine, cosine) = (radians.sin(), radians.cos())
@@ -123,6 +129,8 @@ const displacement_field = 4
 const fixed_field = 5
 const acceleration_field = 1
 const direction_field = 2
+const load_scale_field = 2
+const load_vector_field = 3
 
 pub fn locate(deck: Deck, point_ids: [Id]) -> List<Point> {
   claim if succeeds {
@@ -172,6 +180,20 @@ pub fn gravity(deck: Deck, set: Id) -> Vector {
   }
 
   sum
+}
+
+// Returns which way a FORCE or a MOMENT acts in its own system, up to its sign, or none if it's
+// zero. No part is over 1, so that its products fit a float.
+pub fn line_of_action(load: Card) -> Vector? {
+  vector = vector_at(load, load_vector_field)
+  largest = vector.max_abs_component()
+  if largest == 0.0 or coordinate(load, load_scale_field) == 0.0 { return none }
+  vector.map(part => part / largest)
+}
+
+// Returns none for a rectangular system, whose directions are the same everywhere.
+pub fn curved_frame(deck: Deck, system: Id, edit known: Map<Id, Frame>) -> Frame? {
+  if deck.card(system).card_type is :cord2r { none } else { resolve(deck, system, edit known) }
 }
 
 // Each system is defined in another, so this follows them down to one that's known, and back up.

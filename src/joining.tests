@@ -157,3 +157,12 @@ test "a corner that can't be placed is only refused if another one moves" {
     message: "CROD 7 of b: what joining would do to it can't be worked out: line 7: coordinate system 5 has its three points on one line",
   }
 }
+
+test "a card's system only has to be worked out if it's curved and its point moves" {
+  force = "FORCE,7,1,5,100.,1."
+  expect moved(",.2", ",9.", "{force}\nCORD2R,5") == ["b1>a1"]
+  expect moved(",0.", ",9.", "{force}\nCORD2C,5") == ["b1>a1"]
+  expect moved(",.2", ",9.", "{force}\nCORD2C,5") fails Refusal {
+    message: "FORCE 7 of b: what joining would do to it can't be worked out: line 7: coordinate system 5 has its three points on one line",
+  }
+}

@@ -1,5 +1,7 @@
 // A point that's left out moves to the place of the one that's kept, and takes its deck's cards
 // along. That mustn't change what they mean.
+import vectors { vec3 }
+import ./card_types { CardType }
 import ./cards { Card }
 import ./decks { Deck }
 import ./geometry { Frame, Vector }
@@ -18,7 +20,9 @@ pub fn check(models: [Deck], joins: Map<Item, Item>, links: [Link]) {
     model = models[deck]
     var known = Map<Id, Frame>()
     for card in model.cards {
-      fault = shape_fault(model, card, moves, edit known) catch Problem(problem) {
+      fault = {
+        shape_fault(model, card, moves, edit known) else turn_fault(model, card, moves, edit known)
+      } catch Problem(problem) {
         reason = "line {problem.line}: {problem.message}"
         fail refusal(model, card, "what joining would do to it can't be worked out: {reason}")
       }
@@ -59,6 +63,51 @@ fn shape_fault(deck: Deck, card: Card, moves: Moves, edit known: Map<Id, Frame>)
   }
 
   shape.fault(points, before, after)
+}
+
+// Something that a card gives in a system at a point, with the fields that name those two.
+table Aim     | point_field: Size | system_field: Size | noun: Str {
+  load        | 0                 | 1                  | "vector"
+  mass        | 0                 | 1                  | "CID"
+  bush        | 1                 | 6                  | "CID"
+  bush_offset | 1                 | 8                  | "OCID"
+}
+
+fn aims(card_type: CardType) -> List<Aim> {
+  match card_type {
+    :force | :moment => [:load]
+    :conm2 => [:mass]
+    :cbush => [:bush, :bush_offset]
+    else => []
+  }
+}
+
+const axes: List<Vector> = [vec3(1.0, 0.0, 0.0), vec3(0.0, 1.0, 0.0), vec3(0.0, 0.0, 1.0)]
+
+// Near the axis of a curved system, even a tiny move can turn its directions right around.
+fn turn_fault(deck: Deck, card: Card, moves: Moves, edit known: Map<Id, Frame>) -> Text? {
+  for aim in aims(card.card_type) {
+    point = card.reference(aim.point_field) else panic("this slot only takes a point")
+    move = moves.get(point) else continue
+    system = card.reference(aim.system_field) else continue
+    frame = geometry.curved_frame(deck, system, edit known) else continue
+
+    // A load only has its own direction, so one along the axis may cross it.
+    directions: List<Vector> = if aim is :load {
+      [geometry.line_of_action(card) else continue]
+    } else {
+      axes
+    }
+
+    for local in directions {
+      (was, now) = (frame.vector_at(move.from, local), frame.vector_at(move.to, local))
+      if not geometry.are_aligned(was, now) {
+        return "turn its {aim.noun} at {point.describe()} by more than one degree"
+      }
+    }
+  }
+
+  none
 }
 
 fn refusal(deck: Deck, card: Card, reason: Str) -> Refusal {
