@@ -702,3 +702,30 @@ test "an axial force, and cards that are far from the axis, are joined" with sce
       """
   })
 }
+
+test "points that are exactly the tolerance apart are joined" with scenarios {
+  with_tool(() => {
+    face = "$FACE f 1 2 3\n"
+    write_file("a.bdf", "{face}GRID,1,,2.,0.,0.\nGRID,2,,123.4567,0.,0.\nGRID,3,,5.,0.,0.\n")
+    write_file(
+      "b.bdf",
+      "{face}GRID,1,,2.0001,0.,0.\nGRID,2,,123.4568,0.,0.\nGRID,3,,5.000101,0.,0.\n",
+    )
+    expect run_command(mated).exit_code == 0
+    expect read_file("out") == """
+      BEGIN BULK
+      $
+      $ ---- a ----
+      GRID    1               2.      0.      0.
+      GRID    2               123.45670.      0.
+      GRID    3               5.      0.      0.
+      $FACE a:f 1 2 3
+      $
+      $ ---- b ----
+      GRID    4               5.0001010.      0.
+      $FACE b:f 1 2 4
+      ENDDATA
+
+      """
+  })
+}
