@@ -9,7 +9,8 @@
 2. An identifier keeps its number unless it collides or is joined, and two things only end up with
    one number if they're joined.
 3. Points are joined only on declared mating faces, however close others may be.
-4. Joining never moves a point farther than the tolerance, and never joins two points of one deck.
+4. Joining never moves a point farther than the tolerance and a millionth of it, and never joins two
+   points of one deck.
 5. No value loses a digit. One that won't fit a narrow field gets a wide card.
 6. The map says what became of every identifier.
 7. What can't be joined faithfully is refused, and then no file is changed.
@@ -95,8 +96,8 @@ Joining:
 - Loops of rigid elements are left to the solver.
 - The components in a PS, an SPC, an SPC1 or a rigid element are whichever of the digits 1 to 6 are
   written there.
-- Distances and angles are binary floats, so a gap of exactly the tolerance, or a turn of exactly one
-  degree, may fall on either side of the limit.
+- Distances and angles are binary floats, so a turn of exactly one degree may fall on either side of
+  the limit. So may a gap of exactly the tolerance, at coordinates over a billion times as large.
 
 Joining sets:
 - `--load` and `--constraint` chain as mates do. Joining a combination is refused, and so is a chain

@@ -29,6 +29,7 @@ It has one load case over the whole lander, which case control selects by `LOAD 
   mistyped face. `$ FACE`, with a space, starts a plain comment.
 - **`--mate DECK:FACE=DECK:FACE`** joins the points of two faces that are within `--tolerance` of
   each other in basic coordinates. That's 0.0001 by default, in the decks' units, which have to agree.
+  Wherever a distance is compared with the tolerance, it may exceed it by a millionth of it.
 - **A join that would spoil an element is refused.** All the joins together may change each of these
   by at most half of its old magnitude, unless that was zero. Midside points don't count, and a rigid
   element or a CBUSH with a CID, even 0, may have any length.

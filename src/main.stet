@@ -153,6 +153,10 @@ fn check_both_saved(out: Path, map: Path) {
   }
 }
 
+// Decimals that are exactly the tolerance apart may be a little farther as floats. The result stays
+// finite, or a distance that has overflowed would be within it.
+fn widest_gap(tolerance: Tolerance) -> F64 { min(tolerance * 1.000001, F64.max_value()) }
+
 fn run(options: Options) {
   // What's saved is the decks that were read, joined by the mates, the tolerance and the pairs of
   // sets that were given.
@@ -169,7 +173,7 @@ fn run(options: Options) {
             and parse_sets(models, :constraint, options.constraints) returns constraints
             and pairs == loads + constraints
         })
-        and identical(tolerance, options.tolerance)
+        and identical(tolerance, widest_gap(options.tolerance))
         and (any read_decks(_) returned read { identical(read, models) })
         and any parse_mates(_, texts) returned parsed {
           texts == options.mates and parsed == declared
@@ -194,7 +198,7 @@ fn run(options: Options) {
   declared = parse_mates(models, options.mates)
   pairs =
     parse_sets(models, :load, options.loads) + parse_sets(models, :constraint, options.constraints)
-  joined = joining.join(models, declared, options.tolerance)
+  joined = joining.join(models, declared, widest_gap(options.tolerance))
   set_joins = sets.join(models, pairs)
   gravity.check(models, set_joins)
   supports.check_values(models, joined.joins, set_joins)
