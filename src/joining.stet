@@ -8,7 +8,7 @@ import ./geometry { Point }
 import ./ids { Item }
 import ./moves
 import ./rigid
-import ./seams { End, Link, Mate, Refusal, Seam }
+import ./seams { End, Link, Mate, Refusal, Seam, Survey }
 
 pub data Joining {
   // Each point that's left out, with the point that takes its place.
@@ -55,14 +55,14 @@ pub fn join(models: [Deck], mates: [Mate], tolerance: F64) -> Joining {
 
   claim if succeeds { assemblies.are_sound(result.joins, models) }
 
-  var found = List<Seam>(), links = List<Link>()
+  var found = List<Seam>(), links = List<Link>(), survey = Survey.new()
   for mate in mates {
     invariant identical(links, all_links(found))
     invariant every link in links {
       is_mated(models, mates, link.left.item()) and is_mated(models, mates, link.right.item())
     }
 
-    seam = seams.find(models, mate, tolerance)
+    seam = seams.find(models, mate, tolerance, edit survey)
     links.extend(seam.links)
     found.push(seam)
   }

@@ -8,14 +8,14 @@ import ./assemblies { Assembly }
 import ./chains { Pair }
 import ./decks { Deck }
 import ./gravity
-import ./ids { Id, Item, Kind }
+import ./ids { Item, Kind }
 import ./joining
 import ./mates { BadOption }
 import ./names
 import ./numbering { OutOfNumbers }
 import ./output
 import ./reading { Problem }
-import ./seams { Mate, Refusal, Seam, Side }
+import ./seams { LeftOver, Mate, Refusal, Seam, Side }
 import ./sets
 import ./supports { Clash }
 
@@ -267,15 +267,14 @@ fn report_seam(models: [Deck], seam: Seam) {
   warn_of_left_over(models, seam.mate.right, seam.right_over)
 }
 
-const points_shown = 10
-
 // A point with no partner may be a crack in the model, or just the rest of a larger face.
-fn warn_of_left_over(models: [Deck], side: Side, points: [Id]) {
-  if points.is_empty() { return }
+fn warn_of_left_over(models: [Deck], side: Side, points: LeftOver) {
+  if points.count == 0 { return }
 
-  shown = points.first_items(points_shown).map(id => "{id.number}").join(", ")
-  more = if points.size > points_shown { " and {points.size - points_shown} more" } else { "" }
-  noun = if points.size == 1 { "point" } else { "points" }
+  shown = points.first.map(id => "{id.number}").join(", ")
+  unnamed = points.count - points.first.size
+  more = if unnamed > 0 { " and {unnamed} more" } else { "" }
+  noun = if points.count == 1 { "point" } else { "points" }
   warn("{side.label(models)} has no partner there for {noun} {shown}{more}")
 }
 

@@ -22,7 +22,28 @@ pub fn cannot_join(models: [Deck], a: Item, b: Item, reason: Str) -> Refusal {
 pub data End { deck: Size, point: Point }
 pub data Link { left: End, right: End }
 
-pub data Seam { mate: Mate, links: List<Link>, left_over: List<Id>, right_over: List<Id> }
+pub data Seam { mate: Mate, links: List<Link>, left_over: LeftOver, right_over: LeftOver }
+
+// A face's points that found no partner. A large face has many for each of its mates, so only the
+// first few are named.
+pub data LeftOver { count: Size, first: List<Id> }
+
+const points_named = 10
+
+// What's been worked out of each face so far, which its later mates use again.
+pub type Survey { ends: Map<Side, List<End>>, trees: Map<Side, Tree> }
+
+pub fn Survey.new() -> Survey { Survey { ends: Map(), trees: Map() } }
+
+fn Survey.place(edit self, models: [Deck], side: Side) {
+  if not @ends.has(side) { @ends[side] = ends_of(models, side) }
+}
+
+fn Survey.index(edit self, side: Side) {
+  if not @trees.has(side) {
+    @trees[side] = Tree.new(@ends[side].map(end => end.point.position))
+  }
+}
 
 pub fn Side.label(self, models: [Deck]) -> Text { "{models[@deck].name}:{@face}" }
 pub fn End.item(self) -> Item { Item { deck: @deck, id: @point.id } }
@@ -72,7 +93,7 @@ spec fn links_all(links: [Link], left: [End], right: [End], tolerance: F64) -> B
   }
 }
 
-pub fn find(models: [Deck], mate: Mate, tolerance: F64) -> Seam {
+pub fn find(models: [Deck], mate: Mate, tolerance: F64, edit survey: Survey) -> Seam {
   claim if succeeds {
     every link in result.links {
       is_on(models, mate.left, link.left.item()) and is_on(models, mate.right, link.right.item())
@@ -83,17 +104,56 @@ pub fn find(models: [Deck], mate: Mate, tolerance: F64) -> Seam {
   claim if succeeds { result.links_only_coincident(models, tolerance) }
   claim if succeeds { result.links_all_coincident(models, tolerance) }
 
-  left = ends_of(models, mate.left)
-  right = ends_of(models, mate.right)
-  tree = Tree.new(right.map(end => end.point.position))
+  was_left_mated = survey.ends.has(mate.left)
+  survey.place(models, mate.left)
+  survey.place(models, mate.right)
+  survey.index(mate.right)
 
+  // Going through a face once is quicker than making its tree, which pays off for later mates.
+  should_narrow = was_left_mated and survey.ends[mate.left].size > survey.ends[mate.right].size
+  if should_narrow { survey.index(mate.left) }
+
+  left = survey.ends[mate.left]
+  right = survey.ends[mate.right]
+  candidates: List<Size> = if should_narrow {
+    narrow(survey.trees[mate.left], left.size, right, tolerance)
+  } else {
+    List.filled_by(left.size, at => at)
+  }
+
+  pair(models, mate, left, candidates, right, survey.trees[mate.right], tolerance)
+}
+
+// Returns the indexes of the left face's points that may have a partner, in order.
+fn narrow(left: Tree, size: Size, right: [End], tolerance: F64) -> List<Size> {
+  var found = Set<Size>()
+  for end in right {
+    near = left.within(end.point.position, tolerance)
+
+    // The mate will be refused, and with a wide tolerance it would be slow to list them all.
+    if near.size > 1 { return List.filled_by(size, at => at) }
+    found.extend(near)
+  }
+
+  found.keys().sorted()
+}
+
+// `tree` is the right face's.
+fn pair(
+  models: [Deck],
+  mate: Mate,
+  left: [End],
+  candidates: [Size],
+  right: [End],
+  tree: Tree,
+  tolerance: F64,
+) -> Seam {
   // Where there's a choice, the nearest point may well be the wrong one, so none is made.
-  var links = List<Link>(), left_over = List<Id>(), partners = Map<Size, Size>()
-  for at, end in left {
-    invariant links_all(links, left[..at], right, tolerance)
-
+  var links = List<Link>(), partners = Map<Size, Size>()
+  for at in candidates {
+    end = left[at]
     match tree.within(end.point.position, tolerance) {
-      [] => left_over.push(end.point.id)
+      [] => {}
       [near] => {
         if partners.get(near) is some(rival) {
           fail ambiguous(models, right[near], left[rival], end)
@@ -108,12 +168,18 @@ pub fn find(models: [Deck], mate: Mate, tolerance: F64) -> Seam {
 
   if links.is_empty() { fail apart(models, mate, left[0], right) }
 
-  var right_over = List<Id>()
-  for at, end in right {
-    if not partners.has(at) { right_over.push(end.point.id) }
+  left_over = unpaired(left, Set.of(partners.values()))
+  Seam { mate, links, left_over, right_over: unpaired(right, Set.of(partners.keys())) }
+}
+
+fn unpaired(ends: [End], paired: Set<Size>) -> LeftOver {
+  var first = List<Id>()
+  for at, end in ends {
+    if first.size == points_named { break }
+    if not paired.has(at) { first.push(end.point.id) }
   }
 
-  Seam { mate, links, left_over, right_over }
+  LeftOver { count: ends.size - paired.size, first }
 }
 
 fn ends_of(models: [Deck], side: Side) -> List<End> {
