@@ -140,3 +140,4 @@ Writing:
 - A deck that goes to a pipe or to `/dev/stdout` is written before the map.
 - An output can't be one of the inputs, or the other output. If that only shows once the file exists,
   as with a link to a new file, the file holds the deck and the run exits with 3.
+- Two names of one pipe are one output, except that `/dev/stdout` and `/dev/stderr` may share a pipe.

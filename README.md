@@ -60,6 +60,7 @@ It has one load case over the whole lander, which case control selects by `LOAD 
 - **A value that runs into the next field isn't always caught.** On a line with no commas, fields are
   read by their columns, even after a tab, and an integer is accepted as a real. So a narrow
   `412.3456789` is read as 412.3456 and then 789. Give such a value a wide field, or use commas.
+- **An output may be a pipe,** such as `--out >(gzip > lander.bdf.gz)`, `/dev/stdout` or a named one.
 - **It exits** with 0 if both files were written, 1 if it refuses the decks, 2 for a wrong argument
   or a file that it can't read, and 3 if it can't write.
 

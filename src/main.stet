@@ -58,10 +58,16 @@ claim never uses files except [files.read, save]
 
 fn bad_arguments(message: Str) -> Failure { Failure { cause: :bad_arguments, message } }
 
-fn check_files(inputs: [cli.File], out: Path, map: Path) {
-  if io.is_within(out, map) and io.is_within(map, out) {
-    fail bad_arguments("--out and --map are the same file")
+// Outputs are compared by where their names lead, since they needn't exist yet. A shell's pipe is
+// in no folder, so that's denied for one, but it does exist.
+fn are_one_output(out: Path, map: Path) -> Bool {
+  (io.is_within(out, map) and io.is_within(map, out)) catch io.Error { reason: :denied, .. } {
+    io.is_same_file(out, map)
   }
+}
+
+fn check_files(inputs: [cli.File], out: Path, map: Path) {
+  if are_one_output(out, map) { fail bad_arguments("--out and --map are the same file") }
 
   for at, deck in inputs {
     if io.is_same_file(deck.path(), out) or io.is_same_file(deck.path(), map) {
