@@ -54,9 +54,14 @@ const max_turn_degrees = 1.0
 
 pub fn are_aligned(a: Vector, b: Vector) -> Bool { degrees_between(a, b) <= max_turn_degrees }
 
+// The two halves are one condition, since `a - b` is exactly `-(b - a)`, but the prover can't tell.
+pub spec fn coincide(a: Vector, b: Vector, tolerance: F64) -> Bool {
+  is_near(a, b, tolerance) and is_near(b, a, tolerance)
+}
+
 // With exact arithmetic the distance would be enough, but a gap under about 1e-154 loses digits
 // when it's squared.
-pub spec fn coincide(a: Vector, b: Vector, tolerance: F64) -> Bool {
+spec fn is_near(a: Vector, b: Vector, tolerance: F64) -> Bool {
   distance(a, b) <= tolerance
     and -tolerance <= a.x - b.x <= tolerance
     and -tolerance <= a.y - b.y <= tolerance

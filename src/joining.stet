@@ -53,10 +53,16 @@ pub fn join(models: [Deck], mates: [Mate], tolerance: F64) -> Joining {
   // No component of a point becomes dependent in two decks' rigid elements.
   claim if succeeds { rigid.are_compatible(models, result.joins) }
 
+  // The cards at the points that move have been checked against all the joins together.
+  claim if succeeds {
+    moves.check(models, result.joins, all_links(result.seams)) succeeds
+  }
+
   claim if succeeds { assemblies.are_sound(result.joins, models) }
 
   var found = List<Seam>(), links = List<Link>(), survey = Survey.new()
   for mate in mates {
+    invariant survey.is_of(models)
     invariant identical(links, all_links(found))
     invariant every link in links {
       is_mated(models, mates, link.left.item()) and is_mated(models, mates, link.right.item())

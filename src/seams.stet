@@ -35,11 +35,31 @@ pub type Survey { ends: Map<Side, List<End>>, trees: Map<Side, Tree> }
 
 pub fn Survey.new() -> Survey { Survey { ends: Map(), trees: Map() } }
 
+// What's kept is what would be worked out afresh.
+pub spec fn Survey.is_of(self, models: [Deck]) -> Bool {
+  (every side, ends in @ends {
+    identical(ends[..], placed(models, side))
+      and are_finite(ends)
+      and every end in ends { is_on(models, side, end.item()) }
+  }) and every side, tree in @trees { @ends.get(side) is some(ends) and is_tree_of(tree, ends) }
+}
+
+spec fn is_tree_of(tree: Tree, ends: [End]) -> Bool {
+  tree.positions.size == ends.size
+    and every at, end in ends { identical(tree.positions[at], end.point.position) }
+}
+
+spec fn are_finite(ends: [End]) -> Bool {
+  every end in ends { end.point.position.is_finite() }
+}
+
 fn Survey.place(edit self, models: [Deck], side: Side) {
   if not @ends.has(side) { @ends[side] = ends_of(models, side) }
 }
 
 fn Survey.index(edit self, side: Side) {
+  proved require @ends.has(side) and are_finite(@ends[side])
+
   if not @trees.has(side) {
     @trees[side] = Tree.new(@ends[side].map(end => end.point.position))
   }
@@ -94,6 +114,8 @@ spec fn links_all(links: [Link], left: [End], right: [End], tolerance: F64) -> B
 }
 
 pub fn find(models: [Deck], mate: Mate, tolerance: F64, edit survey: Survey) -> Seam {
+  proved require survey.is_of(models)
+  claim survey.is_of(models)
   claim if succeeds {
     every link in result.links {
       is_on(models, mate.left, link.left.item()) and is_on(models, mate.right, link.right.item())
@@ -116,7 +138,7 @@ pub fn find(models: [Deck], mate: Mate, tolerance: F64, edit survey: Survey) -> 
   left = survey.ends[mate.left]
   right = survey.ends[mate.right]
   candidates: List<Size> = if should_narrow {
-    narrow(survey.trees[mate.left], left.size, right, tolerance)
+    narrow(left, survey.trees[mate.left], right, tolerance)
   } else {
     List.filled_by(left.size, at => at)
   }
@@ -125,20 +147,36 @@ pub fn find(models: [Deck], mate: Mate, tolerance: F64, edit survey: Survey) -> 
 }
 
 // Returns the indexes of the left face's points that may have a partner, in order.
-fn narrow(left: Tree, size: Size, right: [End], tolerance: F64) -> List<Size> {
+fn narrow(left: [End], tree: Tree, right: [End], tolerance: F64) -> List<Size> {
+  proved require is_tree_of(tree, left) and are_finite(left) and are_finite(right)
+  claim has_all_near(result, left, right, tolerance)
+
   var found = Set<Size>()
-  for end in right {
-    near = left.within(end.point.position, tolerance)
+  for done, end in right {
+    invariant every at, a in left {
+      every b in right[..done] {
+        if geometry.coincide(a.point.position, b.point.position, tolerance) { found.has(at) }
+      }
+    }
+
+    near = tree.within(end.point.position, tolerance)
 
     // The mate will be refused, and with a wide tolerance it would be slow to list them all.
-    if near.size > 1 { return List.filled_by(size, at => at) }
+    if near.size > 1 { return List.filled_by(left.size, at => at) }
     found.extend(near)
   }
 
   found.keys().sorted()
 }
 
-// `tree` is the right face's.
+spec fn has_all_near(indexes: [Size], left: [End], right: [End], tolerance: F64) -> Bool {
+  every at, a in left {
+    every b in right {
+      if geometry.coincide(a.point.position, b.point.position, tolerance) { indexes.has(at) }
+    }
+  }
+}
+
 fn pair(
   models: [Deck],
   mate: Mate,
@@ -148,9 +186,25 @@ fn pair(
   tree: Tree,
   tolerance: F64,
 ) -> Seam {
+  proved require is_tree_of(tree, right) and are_finite(left)
+  proved require has_all_near(candidates, left, right, tolerance)
+  claim if succeeds { result.mate == mate and result.links.size > 0 }
+  claim if succeeds { links_all(result.links, left, right, tolerance) }
+  claim if succeeds {
+    every link in result.links {
+      is_among(left, link.left)
+        and is_among(right, link.right)
+        and gap(link.left, link.right) <= tolerance
+    }
+  }
+
   // Where there's a choice, the nearest point may well be the wrong one, so none is made.
   var links = List<Link>(), partners = Map<Size, Size>()
-  for at in candidates {
+  for done, at in candidates {
+    invariant every index in candidates[..done] {
+      index < left.size and links_all(links, [left[index]], right, tolerance)
+    }
+
     end = left[at]
     match tree.within(end.point.position, tolerance) {
       [] => {}
