@@ -1,8 +1,10 @@
 # Notes
 
 ## Open questions
-- **Should an RBE3 accept `ALPHA,,20.`, with only its second real?** An RBE2 may leave its ALPHA blank
-  like that. An RBE3 is refused, since its layout only allows blanks among the groups and the pairs.
+- **Should a join be accepted when what it does to a card can't be worked out?** An element with a
+  corner that moves is refused if another of its corners can't be placed, as when that point's system
+  has three points on one line. So is a card whose curved system can't be worked out, if its point
+  moves. Otherwise rules 14 and 15 couldn't be kept.
 
 ## Rules that must always hold
 1. Every reference leads to the same thing after renumbering.
@@ -55,6 +57,7 @@ Reading:
 - After its groups, an RBE3 may have `UM`, and then `ALPHA`, each in field 2 of a row and in either
   case. A wide row is two lines. `UM` has one or more pairs of a point and its components, in fields 3
   to 8 of any rows, and a whole pair may be blank. `ALPHA` has a real in field 3, and may in field 4.
+  So `ALPHA,,20.` is refused, though an RBE2 may leave its first real blank.
 - A PLOAD4 may name any element. The ends of its `THRU` range needn't be elements, but a range with
   no CTRIA3 or CQUAD4 is refused.
 - A combination (LOAD or SPCADD) is refused if it has no member, has a combination as a member, or
@@ -81,13 +84,11 @@ Joining:
 - Each of the dropped point's three directions has to be within one degree of the kept point's.
   Within 1e-9 of the axis, the angle about it is 0 in the point's own system. Within 1e-9 of a
   sphere's centre, both angles are.
-- The same rule on the axis holds for the system of a FORCE, a MOMENT, a CONM2 or a CBUSH. If its point
-  moves, a card whose curved system can't be worked out is refused. A load of zero can't turn.
+- The same rule on the axis holds for the system of a FORCE, a MOMENT, a CONM2 or a CBUSH. A load of zero
+  can't turn. A point that's joined in its own place doesn't move, so its cards aren't looked at.
 - A magnitude of an element counts as zero, and so isn't compared, if the element is no thicker there
   than about 1e-14 of its largest coordinate. A change of exactly half is accepted. A CBUSH with only
   one point has no vector.
-- An element with a corner that moves is refused if another of its corners can't be placed, as when
-  its system has three points on one line. A point that's joined in its own place doesn't move.
 - The rigid elements are RBE2 and RBE3. An RBE3 makes its reference point's components dependent, or
   if it has `UM`, those of its pairs instead. Being in one of its groups makes nothing dependent.
 - Joins that would make a component dependent in rigid elements of two decks are refused, even through
@@ -132,7 +133,7 @@ Writing:
 - Blanks among a combination's members stay where they are, and so does every field of an RBE3.
 - Blanks in an SPC1's or an RBE2's list of points are left out. Those between an RBE2's last point and
   its reals stay.
-- Comments are kept, but numbers in them aren't changed. Faces are renumbered, and renamed
+- Comments are kept, but numbers in them aren't changed. Faces are written anew, renumbered and renamed
   `DECK:FACE`, so that a joined deck can be mated again.
 - Both files are written out before either is replaced, so running out of room changes neither. The
   map is replaced first. A crash or a failing disk just then can leave a new map beside the old deck,

@@ -78,9 +78,21 @@ To add a type, give it a row in [src/card_types.stet](src/card_types.stet), and 
 | constraint | SPC, SPC1, SPCADD |
 | load | FORCE, MOMENT, GRAV, PLOAD4, LOAD |
 
-[NOTES.md](NOTES.md) has the finer rules. The model is held in memory: three million cards took
-about 11 seconds and 2.6 GB. Matching slows down if the tolerance spans many of a face's points. Two
-faces of 90,000 points took 27 seconds to refuse, with a tolerance of 150 times their spacing.
+[NOTES.md](NOTES.md) has the finer rules.
+
+## Limits
+- **Joining may distort an element** by less than what's refused above, with no warning. A rod may turn
+  by up to 30 degrees, and so may a shell, along with any pressure on it.
+- **A LOAD scales any gravity that it gains.** If it has a factor of 25 on a set that's joined to one
+  with a GRAV, it puts 25 times that gravity on the whole model.
+- **A part that two teams both modeled is doubled,** such as a rod or a mass on joined points.
+- **Two runs at once mustn't share outputs.** Both may exit with 0, and leave one's deck beside the
+  other's map.
+- **A `$FACE` line's remark is dropped,** such as "bolt A" in `$FACE f 1 $ bolt A`.
+
+The model is held in memory: three million cards took about 11 seconds and 2.6 GB. Matching slows down
+if the tolerance spans many of a face's points. Two faces of 90,000 points took 27 seconds to refuse,
+with a tolerance of 150 times their spacing. Mating 150 decks to one face of 490,000 points took 2 seconds.
 A load case with a million pressures, and supports on 490,000 joined points, took 13 seconds and 3.1 GB.
 Half a million RBE3s, and one more over as many joined points, took 12 seconds and 2.3 GB.
 
@@ -107,7 +119,8 @@ except as said below.
 - An RBE3's references are exactly its points: the reference point, and those of its groups and its
   `UM`. Its weights, components and blanks stay in their places.
 
-**Proved, of joining points,** taking their positions and distances as the program works them out:
+**Proved, of joining points,** taking their positions and distances as the program works them out,
+and the tolerance with its millionth added:
 - Each `--mate` pairs just the points of its two faces that are within the tolerance of each other.
 - The two points of each pair become one. Two points only become one if a chain of such pairs leads
   from one to the other, so separate mates stay separate even in one place.
@@ -131,10 +144,11 @@ except as said below.
 **Checked on every run.** It's proved that a refusal comes before any file is changed, and that a run
 is refused if:
 - A mate pairs no points.
-- A chain of mates would move a point farther than the tolerance.
+- A chain of mates would move a point farther than the tolerance and its millionth.
 - Two points or two sets of one deck would become one, or a LOAD or an SPCADD would be joined.
 - Joined points differ in their displacement systems (CD) or their permanent constraints (PS).
 - A point's displacement directions would turn by more than one degree.
+- The check for spoiled elements and turned cards finds one. What that check finds is only tested.
 
 For the faults below, it's also proved that the check refuses no model that's free of them:
 - A component of a point is dependent in two decks' rigid elements.
@@ -158,10 +172,13 @@ For the faults below, it's also proved that the check refuses no model that's fr
 - Which cards a PLOAD4's range becomes.
 - The arithmetic of coordinate systems, distances and directions, and reading permanent constraints.
   A test draws points on, near and far from the axes of cylinders and spheres.
+- Which joins would spoil an element, or turn a force, moment, mass or bush. One test draws elements of
+  every shape, and compares what's refused with exact arithmetic. Another draws such cards near axes.
+- That the tolerance gets a millionth added, and no more. A test draws decimal gaps at that limit.
 - Adding up a set's gravity, and refusing to do so in a cylindrical or spherical system.
 - The warnings, apart from that search for LOADs.
 - That no spelling is shorter than the one that's chosen.
-- That each deck is read from its own file, and each output goes to its own.
+- That each deck is read from its own file, and each output goes to its own, even a pipe.
 - That the two files are in order and hold nothing extra, that each is replaced whole, even in a
   crash, and that a full disk changes neither.
 

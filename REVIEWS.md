@@ -1,4 +1,5 @@
 # Reviews
+The bugs below have since been fixed, and the owner has settled the questions as the program answers them.
 
 ## 2027-01-08, at a4c5951
 One bug, which needs a joined point very near the axis of a curved system. I found none in RBE3.
