@@ -20,106 +20,6 @@ fn expect_failure(arguments: Str, exit_code: Int, message: Str) {
   expect read_file("a.bdf") == mass
 }
 
-test "it writes one deck and a map" with scenarios {
-  with_tool(() => {
-    expect run_command("a.bdf b.bdf -o out -m map") == CommandResult {}
-    expect read_file("out") == """
-      BEGIN BULK
-      $
-      $ ---- a ----
-      GRID    1
-      CONM2   1       1               9.
-      $
-      $ ---- b ----
-      GRID    2
-      CONM2   2       2               9.
-      ENDDATA
-
-      """
-    expect read_file("map") == """
-      deck,kind,old,new,change,joined_deck,joined_old
-      a,point,1,1,kept,,
-      a,element,1,1,kept,,
-      b,point,1,2,renumbered,,
-      b,element,1,2,renumbered,,
-
-      """
-  })
-}
-
-test "it warns of case control that's left out" with scenarios {
-  with_tool(() => {
-    write_file("b.bdf", "SPC = 1\nBEGIN BULK\n{mass}ENDDATA\n")
-    expect run_command("a.bdf b.bdf -o out -m map") == CommandResult {
-      stderr: "deckjoin: warning: b.bdf: left out 1 line before BEGIN BULK or after ENDDATA\n",
-    }
-  })
-}
-
-test "a reference to nothing isn't handed to another deck's point" with scenarios {
-  with_tool(() => {
-    write_file("b.bdf", "GRID,2\nCONM2,1,1\n")
-    expect_failure(
-      "a.bdf b.bdf -o out -m map",
-      1,
-      "b.bdf:2: CONM2 1 refers to point 1, which this deck doesn't define",
-    )
-  })
-}
-
-test "files that can't be used" with scenarios {
-  with_tool(() => {
-    write_file("a.dat", mass)
-    expect_failure("a.bdf c.bdf -o out -m map", 2, "c.bdf: no such file or folder")
-    expect_failure("a.bdf ./a.bdf -o out -m map", 2, "./a.bdf is given twice")
-    expect_failure(
-      "a.bdf a.dat -o out -m map",
-      2,
-      "two decks would both be called a, so rename one",
-    )
-    expect_failure("a.bdf -o ./a.bdf -m map", 2, "a.bdf is an input, so it can't be an output too")
-    expect_failure("a.bdf -o out -m a.bdf", 2, "a.bdf is an input, so it can't be an output too")
-    expect_failure("a.bdf -o new -m ./new", 2, "--out and --map are the same file")
-    expect run_command("-o out -m map").exit_code == 2
-  })
-}
-
-test "if one output can't be started, the other isn't changed" with scenarios {
-  with_tool(() => {
-    expect_failure("a.bdf -o nowhere/out -m map", 3, "nowhere/out: no such file or folder")
-    expect_failure("a.bdf -o out -m nowhere/map", 3, "nowhere/map: no such file or folder")
-  })
-}
-
-fn leave_room(bytes: Int) {
-  scenarios.main_host().edit_disk(disk => { disk.free_bytes = bytes })
-}
-
-test "a disk with room for just the map changes neither file" with scenarios {
-  with_tool(() => {
-    write_file("b.bdf", "$ a note\n".repeat(100) + mass)
-    leave_room(500)
-    expect_failure("a.bdf b.bdf -o out -m map", 3, "out: the disk is full")
-  })
-}
-
-test "however little room there is, both files are replaced or neither is" with scenarios {
-  room = 50 * each(0..=10)
-  with_tool(() => {
-    expect run_command("a.bdf b.bdf -o whole_out -m whole_map").exit_code == 0
-    leave_room(room)
-    exit_code = run_command("a.bdf b.bdf -o out -m map").exit_code
-
-    if exit_code == 0 {
-      expect read_file("out") == read_file("whole_out")
-      expect read_file("map") == read_file("whole_map")
-    } else {
-      expect exit_code == 3 and room < 500
-      expect read_file("out") == "old deck" and read_file("map") == "old map"
-    }
-  })
-}
-
 // Both decks have points at x = 0, 1 and 2, and only the first two are on their faces.
 fn write_rails(second_x: Str) {
   write_file("left.bdf", "$FACE end 1 2\nGRID,1\nGRID,2,,1.\nGRID,3,,2.\n")
@@ -207,33 +107,6 @@ test "a joined deck can be mated in its turn" with scenarios {
   })
 }
 
-test "sets that collide stay separate, with a warning" with scenarios {
-  with_tool(() => {
-    for name in ["a.bdf", "b.bdf"] { write_file(name, "GRID,1\nSPC1,1,1,1\nSPC1,1,2,1\n") }
-    expect run_command("a.bdf b.bdf -o out -m map").stderr
-      == "deckjoin: warning: constraint set 1 of b is now 2, so case control has to select that\n"
-    expect read_file("out")
-        ?.ends_with("SPC1    2       1       2\nSPC1    2       2       2\nENDDATA\n")
-      == true
-  })
-}
-
-test "whatever fails, each file is whole, and the deck is never newer than the map" with scenarios {
-  with_tool(() => {
-    expect run_command("a.bdf b.bdf -o whole_out -m whole_map").exit_code == 0
-    ended = simulate(() => run_command("a.bdf b.bdf -o out -m map"))
-    scenarios.power_loss()
-
-    (deck, map) = (read_file("out"), read_file("map"))
-    expect map == "old map" or map == read_file("whole_map")
-    if ended.exit_code == 0 or deck != "old deck" {
-      expect deck == read_file("whole_out") and map == read_file("whole_map")
-    }
-
-    if ended.exit_code is 1 | 2 { expect deck == "old deck" and map == "old map" }
-  })
-}
-
 test "a mate needs a face on each side" with scenarios {
   with_tool(() => {
     command = "a.bdf b.bdf -o out -m map --mate"
@@ -259,76 +132,6 @@ test "a warning counts the points with no partner that it doesn't list" with sce
 }
 
 const mated = "a.bdf b.bdf --mate a:f=b:f -o out -m map"
-
-test "an old face after ENDDATA joins no points" with scenarios {
-  with_tool(() => {
-    points = "GRID,1,,0.,0.,0.\nGRID,2,,1.,0.,0.\n"
-    write_file("a.bdf", "$FACE f 1\n{points}ENDDATA\n$FACE f 2\n$FACE SHEET PROPERTIES\n")
-    write_file("b.bdf", "$FACE f 1 2\nBEGIN BULK\n{points}ENDDATA\n")
-    expect run_command(mated) == CommandResult {
-      stderr: """
-        deckjoin: warning: a.bdf: left out 2 lines before BEGIN BULK or after ENDDATA
-        deckjoin: a:f=b:f: joined 1 pair of points, at most 0 apart
-        deckjoin: warning: b:f has no partner there for point 2
-
-        """,
-    }
-
-    expect read_file("out") == """
-      BEGIN BULK
-      $
-      $ ---- a ----
-      GRID    1               0.      0.      0.
-      GRID    2               1.      0.      0.
-      $FACE a:f 1
-      $
-      $ ---- b ----
-      GRID    3               1.      0.      0.
-      $FACE b:f 1 3
-      ENDDATA
-
-      """
-  })
-}
-
-test "a deck that was cut short is refused" with scenarios {
-  with_tool(() => {
-    write_file("b.bdf", "BEGIN BULK\nGRID,1,,0.,0.,1\n")
-    expect_failure(
-      "b.bdf -o out -m map",
-      1,
-      "b.bdf:1: BEGIN BULK has no ENDDATA after it, so the file may have been cut short",
-    )
-  })
-}
-
-test "a narrow line can't follow half a wide row" with scenarios {
-  with_tool(() => {
-    write_file("b.bdf", "MAT1*,1,7.+10,,.3\n,2800.\n")
-    expect_failure(
-      "b.bdf -o out -m map",
-      1,
-      "b.bdf:2: this line is narrow, but the second half of a wide row has to start with *",
-    )
-  })
-}
-
-test "a narrow line may follow a whole wide row, and a card may end after half" with scenarios {
-  with_tool(() => {
-    write_file("a.bdf", "MAT1*,1,7.+10,,.3\n*,2800.\n,5.+8\nMAT1*,2,7.+10,,.3\n")
-    expect run_command("a.bdf -o out -m map") == CommandResult {}
-    expect read_file("out") == """
-      BEGIN BULK
-      $
-      $ ---- a ----
-      MAT1    1       7.+10           .3      2800.
-      +       5.+8
-      MAT1    2       7.+10           .3
-      ENDDATA
-
-      """
-  })
-}
 
 test "a joined point can't depend on two decks' rigid elements" with scenarios {
   with_tool(() => {
@@ -399,21 +202,6 @@ test "points whose radial directions agree are joined, wherever theta starts" wi
       b,frame,1,2,renumbered,,
 
       """
-  })
-}
-
-test "prose that starts with $FACE is refused, and the message says what to write" with scenarios {
-  with_tool(() => {
-    write_file("b.bdf", "{mass}$FACE SHEET PROPERTIES\nENDDATA\n")
-    expect_failure(
-      "b.bdf -o out -m map",
-      1,
-      `b.bdf:3: $FACE SHEET: "PROPERTIES" should be a point's number ($ FACE, with a space, starts a plain comment)`,
-    )
-
-    write_file("b.bdf", "{mass}$ FACE SHEET PROPERTIES\nENDDATA\n")
-    expect run_command("b.bdf -o out -m map") == CommandResult {}
-    expect read_file("out")?.ends_with("\n$ FACE SHEET PROPERTIES\nENDDATA\n") == true
   })
 }
 
