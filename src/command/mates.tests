@@ -102,3 +102,60 @@ test "a joined deck can be mated in its turn" with scenarios {
     expect read_file("all")?.contains("$FACE c:f 2 1\n") == true
   })
 }
+
+test "a point in a cylindrical system is joined by where it really is" with scenarios {
+  ended = run(
+    [
+      "$FACE f 1\nGRID,1,,0.,2.,0.\nGRID,2,,5.,0.,0.\n",
+      "$FACE f 7\nCORD2C,1,,0.,0.,0.,0.,0.,1.\n,1.,0.,0.\nGRID,7,1,2.,90.,0.\nGRID,2,,5.,0.,0.\n",
+    ],
+    mated,
+  )
+  expect ended.exit_code == 0
+  expect ended.map == """
+    deck,kind,old,new,change,joined_deck,joined_old
+    a,point,1,1,kept,,
+    a,point,2,2,kept,,
+    b,point,2,8,renumbered,,
+    b,point,7,1,joined,a,1
+    b,frame,1,1,kept,,
+
+    """
+}
+
+test "one face may be mated to several decks" with scenarios {
+  ended = run(
+    [
+      "$FACE f 1 THRU 4\nGRID,1,,0.,0.,0.\nGRID,2,,1.,0.,0.\nGRID,3,,2.,0.,0.\nGRID,4,,3.,0.,0.\n",
+      "$FACE f 1\nGRID,1,,3.,0.,0.\n",
+      "$FACE f 1\nGRID,1,,1.,0.,0.\n",
+    ],
+    "--mate a:f=b:f --mate a:f=c:f",
+  )
+  expect ended.exit_code == 0 and ended.messages.contains("has no partner")
+  expect ended.map == """
+    deck,kind,old,new,change,joined_deck,joined_old
+    a,point,1,1,kept,,
+    a,point,2,2,kept,,
+    a,point,3,3,kept,,
+    a,point,4,4,kept,,
+    b,point,1,4,joined,a,4
+    c,point,1,2,joined,a,2
+
+    """
+}
+
+test "an exact match doesn't settle which of two close points is meant" with scenarios {
+  expect run(
+    ["$FACE f 1\nGRID,1,,0.,0.,0.\n", "$FACE f 1 2\nGRID,1,,0.,0.,0.\nGRID,2,,5.-5,0.,0.\n"],
+    mated,
+  ) == stopped(1, "point 1 of a is within the tolerance of both point 1 and point 2 of b")
+}
+
+test "short steps along a chain can't add up to more than the tolerance" with scenarios {
+  models = ["0.", "8.-5", "1.6-4"].map(x => "$FACE f 1\nGRID,1,,{x},0.,0.\n")
+  expect run(models, "--mate a:f=b:f --mate b:f=c:f") == stopped(
+    1,
+    "point 1 of c can't be joined to point 1 of a: a chain of mates would move it by 0.00016, which is over the tolerance",
+  )
+}

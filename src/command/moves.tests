@@ -158,3 +158,20 @@ test "an axial force, and cards that are far from the axis, are joined" with sce
 
     """
 }
+
+test "a rod's end can't move if its other end can't be placed" with scenarios {
+  deck = """
+    $FACE f 1
+    GRID,1,,0.,0.,0.
+    GRID,2,5,9.,0.,0.
+    CORD2R,5,,0.,0.,0.,0.,0.,1.
+    ,0.,0.,2.
+    CROD,7,1,1,2
+    PROD,1,1,1.
+    MAT1,1,7.+10,,.3
+    """
+  expect moved_to("5.-5,0.,0.", deck) == stopped(
+    1,
+    "CROD 7 of b: what joining would do to it can't be worked out: line 4: coordinate system 5 has its three points on one line",
+  )
+}

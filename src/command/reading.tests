@@ -1,4 +1,4 @@
-// What's read of a deck, and how a fault in one is reported.
+// What's read of a deck, how its values are written, and how a fault in one is reported.
 import server/scenarios
 import ./runner { run, stopped }
 import ./samples { mass, mated }
@@ -76,6 +76,25 @@ test "a narrow line may follow a whole wide row, and a card may end after half" 
     MAT1    1       7.+10           .3      2800.
     +       5.+8
     MAT1    2       7.+10           .3
+    ENDDATA
+
+    """
+}
+
+test "a value is respelled, or its card is widened, so that it keeps its digits" with scenarios {
+  ended = run([
+    "GRID,1,,2.5000000E+02,1.2345E-07,0.\nGRID,2,,1.2345678,0.,0.\nGRID,3,,0.30000000000000004,0.,0.\n",
+  ])
+  expect ended.exit_code == 0
+  expect ended.deck == """
+    BEGIN BULK
+    $
+    $ ---- a ----
+    GRID    1               250.    1.2345-70.
+    GRID*   2                               1.2345678       0.
+    *       0.
+    GRID*,3,,.30000000000000004,0.
+    *,0.
     ENDDATA
 
     """
