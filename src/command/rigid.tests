@@ -15,6 +15,15 @@ test "a joined point can't depend on two decks' rigid elements" with scenarios {
   )
 }
 
+test "of a deck's overlapping elements, a refusal names the first and a warning the last"
+    with scenarios {
+  overlapping = "{on_face}GRID,2\nRBE2,5,2,3,1\nRBE2,6,2,3,1\n"
+  expect run([overlapping, "{on_face}GRID,2\nRBE2,7,2,3,1\n"], mated).messages
+    .ends_with("dependent in both rigid element 7 of b and rigid element 5 of a\n")
+  expect run([overlapping, "{on_face}SPC1,1,3,1\n"], mated).messages
+    .ends_with("where it's dependent in rigid element 6\n")
+}
+
 test "rigid elements may share a joined point if no component depends on both" with scenarios {
   ended = run(
     [
