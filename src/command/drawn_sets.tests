@@ -2,8 +2,8 @@
 // rules for joining sets. Nothing here uses the program's own code.
 import random { Rng }
 import server/scenarios { read_file, run_command, write_file }
-import ./main
-import ./typist { pick }
+import ../main
+import ../typist { pick }
 
 // Gravity is along z, and every support is on the deck's one face point.
 type Entry =

@@ -2,8 +2,8 @@
 // Lengths are whole numbers of a tiny decimal unit, so each gap is known exactly.
 import random
 import server/scenarios { run_command, write_file }
-import ./main
-import ./typist { pick }
+import ../main
+import ../typist { pick }
 
 type Spot = [Int; 3]
 

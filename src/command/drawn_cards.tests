@@ -2,9 +2,9 @@
 // Cards stay in their order, so a thing is recognized by its place, and not by the map.
 import random
 import server/scenarios { read_file, run_command, write_file }
-import ./card_types { CardType }
-import ./main
-import ./teams { Team, Thing }
+import ../card_types { CardType }
+import ../main
+import ../teams { Team, Thing }
 
 data Face { team: Int, face: Int }
 data Owned { team: Int, thing: Thing }

@@ -2,7 +2,7 @@
 // carries its team and its place in one of its values, so it can be recognized under any number.
 // Nothing here uses the program's own reader or writer.
 import server/scenarios { read_file, run_command, write_file }
-import ./main
+import ../main
 
 // There are few numbers, so that many collide.
 type Number = Int where 1 <= it <= 6
