@@ -5,6 +5,7 @@ import server/scenarios { read_file, run_command, write_file }
 import ../card_types { CardType }
 import ../main
 import ../teams { Team, Thing }
+import ./reaching { reach }
 
 data Face { team: Int, face: Int }
 data Owned { team: Int, thing: Thing }
@@ -19,16 +20,11 @@ fn keeper(drawn: [Team], mates: [(Face, Face)], owned: Owned) -> Owned {
   if owned.thing.kind != "point" { return owned }
 
   site = drawn[owned.team].sites[owned.thing.number]
-  var reached: List<Owned> = [owned]
-  for _ in drawn {
-    for (left, right) in mates {
-      a = point_at(drawn, left, site) else continue
-      b = point_at(drawn, right, site) else continue
-      if reached.has(a) or reached.has(b) { reached.extend([a, b]) }
-    }
-  }
+  pairs = mates.filter_map(((left, right)) => {
+    (try point_at(drawn, left, site), try point_at(drawn, right, site))
+  })
 
-  reached.min_by(point => point.team) else panic("it reaches itself")
+  reach(pairs, owned).min_by(point => point.team) else panic("it reaches itself")
 }
 
 fn point_at(drawn: [Team], face: Face, site: Int) -> Owned? {

@@ -3,6 +3,7 @@
 // Nothing here uses the program's own reader or writer.
 import server/scenarios { read_file, run_command, write_file }
 import ../main
+import ./reaching { reach }
 
 // There are few numbers, so that many collide.
 type Number = Int where 1 <= it <= 6
@@ -71,14 +72,8 @@ fn deck_text(teams: [Team], team: Size) -> Text {
 // Returns the earliest team that a chain of mates reaches from this team's point at `place`.
 fn keeper(teams: [Team], mates: [(Size, Size)], team: Size, place: Size) -> Size {
   on_face = teams.map(other => other.stations().get(place)?.is_on_face == true)
-  var reached: List<Size> = [team]
-  for _ in teams {
-    for (a, b) in mates {
-      if on_face[a] and on_face[b] and (reached.has(a) or reached.has(b)) { reached.extend([a, b]) }
-    }
-  }
-
-  reached.min() else panic("it reaches itself")
+  pairs = mates.filter(((a, b)) => on_face[a] and on_face[b])
+  reach(pairs, team).min() else panic("it reaches itself")
 }
 
 // Finds each card's fields by its name and number. Every card here has at most four fields.

@@ -4,6 +4,7 @@ import random { Rng }
 import server/scenarios { read_file, run_command, write_file }
 import ../main
 import ../typist { pick }
+import ./reaching { reach }
 
 // Gravity is along z, and every support is on the deck's one face point.
 type Entry =
@@ -97,17 +98,6 @@ fn Model.deck_text(self, deck: Size) -> Text {
 fn Model.options(self) -> Text {
   @mates.map(((a, b)) => " --mate t{a}:f=t{b}:f").join("")
     + @pairs.map(((a, b)) => " --{a.kind} t{a.deck}:{a.number}=t{b.deck}:{b.number}").join("")
-}
-
-fn reach<T: Equal + Copy>(pairs: [(T, T)], start: T) -> List<T> {
-  var reached: List<T> = [start]
-  for _ in pairs {
-    for (a, b) in pairs {
-      if reached.has(a) or reached.has(b) { reached.extend([a, b]) }
-    }
-  }
-
-  reached
 }
 
 // Returns the cards of all that a set is joined to, in order of their decks.
