@@ -3,11 +3,18 @@
 // Nothing here uses the program's own reader or writer.
 import server/scenarios { read_file, run_command, write_file }
 import ../main
+import ../typist
 import ./reaching { reach }
+import ./reader
 
 // There are few numbers, so that many collide.
 type Number = Int where 1 <= it <= 6
-type Form = narrow | wide | free
+
+table Form | is_wide: Bool | typed: typist.Form {
+  narrow   | false         | :right_aligned
+  wide     | true          | :right_aligned
+  free     | false         | :commas
+}
 
 // A team's stations lie along x. Each has a point, a material, a property, and a rod back to the
 // first station. Every team has a station at x = 0 on its face, so any two can mate.
@@ -39,11 +46,8 @@ fn tag(teams: [Team], team: Size, place: Size) -> Text {
 }
 
 fn line(form: Form, name: Str, fields: [Text]) -> Text {
-  match form {
-    :free => "{name},{fields.join(",")}\n"
-    :narrow => name.pad_end(8) + fields.map(field => field.pad_start(8)).join("") + "\n"
-    :wide => "{name}*".pad_end(8) + fields.map(field => field.pad_start(16)).join("") + "\n"
-  }
+  head = if form.is_wide { "{name}*" } else { name }
+  typist.Line { is_wide: form.is_wide, form: form.typed, head, fields }.text() + "\n"
 }
 
 fn deck_text(teams: [Team], team: Size) -> Text {
@@ -77,17 +81,12 @@ fn keeper(teams: [Team], mates: [(Size, Size)], team: Size, place: Size) -> Size
 }
 
 // Finds each card's fields by its name and number. Every card here has at most four fields.
-fn read_cards(deck: Str) -> Map<(Text, Text), List<Text>> {
+fn index_cards(deck: Str) -> Map<(Text, Text), List<Text>> {
   var found = Map<(Text, Text), List<Text>>()
-  for text in deck.lines() {
-    if text is "BEGIN BULK" | "ENDDATA" | "*" or text.starts_with("$") { continue }
-
-    padded = text.pad_end(72)
-    width = if padded[4] == '*' { 16 } else { 8 }
-    fields = List.filled_by(4, at => copy padded[8 + at * width..8 + (at + 1) * width].trim())
-    key = (copy padded[..4], copy fields[0])
-    expect not found.has(key)
-    found[key] = fields
+  for card in reader.read_cards(deck) {
+    key = (copy card.name, copy card.fields[0])
+    expect not found.has(key) and card.fields[4..].all(field => field == "")
+    found[key] = card.fields[..4]
   }
 
   found
@@ -122,7 +121,7 @@ test "every reference leads to the same thing, and only mated points are joined"
     options = mates.map(((left, right)) => " --mate t{left}:edge=t{right}:edge").join("")
     expect run_command("t0 t1 t2 t3 -o out -m map{options}").exit_code == 0
 
-    written = read_cards(read_file("out") else panic("it was written"))
+    written = index_cards(read_file("out") else panic("it was written"))
     map = read_map(read_file("map") else panic("it was written"))
     var asked = Set<Text>(), thing_count = 0, joined_count = 0
     for team in 0..4 {
