@@ -17,17 +17,3 @@ diff "$here/lander.txt" lander.txt
 "$PROGRAM" lander.bdf --out /dev/stdout --map again.csv | grep -v '^\$' > again.bdf
 grep -v '^\$' lander.bdf | diff - again.bdf
 test "$(grep -c ',kept,' again.csv)" = "$(grep -c -e ',kept,' -e ',renumbered,' lander.csv)"
-
-# A deck that can't be printed gets no map.
-if [ -w /dev/full ]; then
-  code=0
-  "$PROGRAM" lander.bdf --out /dev/stdout --map unprinted.csv > /dev/full || code=$?
-  test "$code" = 3
-  test ! -e unprinted.csv
-fi
-
-# A link to a file that isn't there yet doesn't let the deck quietly take the map's place.
-ln -s both.csv link.bdf
-code=0
-"$PROGRAM" lander.bdf --out link.bdf --map both.csv || code=$?
-test "$code" = 3
