@@ -4,6 +4,7 @@ part rbe3
 import ./card_types { CardType, Slot }
 import ./ids { Id, IdNumber, Kind }
 import ./numbers
+import ./places
 import ./reading { Comment, Problem, RawCard }
 
 // A value is kept as it was spelled, and is empty if the field is blank.

@@ -5,6 +5,7 @@ import ./cards { Card }
 import ./decks { Deck }
 import ./ids { Id }
 import ./numbers
+import ./places
 import ./reading { Problem }
 
 pub type Vector = Vec3<F64>
@@ -126,17 +127,6 @@ fn Frame.to_basic(self, local: Vector) -> Vector {
   @origin + @x.scale(along.x) + @y.scale(along.y) + @z.scale(along.z)
 }
 
-// Where things are among a card's fields. GRID and CORD2 cards start alike, and a GRAV also has
-// its system first.
-const frame_field = 0
-const coordinates_field = 1
-const displacement_field = 4
-const fixed_field = 5
-const acceleration_field = 1
-const direction_field = 2
-const load_scale_field = 2
-const load_vector_field = 3
-
 pub fn locate(deck: Deck, point_ids: [Id]) -> List<Point> {
   claim if succeeds {
     result.size == point_ids.size and every at in 0..result.size { result[at].id == point_ids[at] }
@@ -156,15 +146,16 @@ fn locate_one(deck: Deck, id: Id, edit known: Map<Id, Frame>) -> Point {
 
   card = deck.card(id)
   position = position_of(deck, card, edit known)
-  system = card.reference(displacement_field)
-  is_fluid = system is none and card.value(displacement_field).to_int() == -1
+  system = card.reference(places.grid_displacement_system)
+  is_fluid = system is none and card.value(places.grid_displacement_system).to_int() == -1
   displacement: Frame? = if is_fluid { none } else { resolve(deck, system, edit known) }
 
-  Point { id, position, displacement, fixed: card.components(fixed_field) }
+  Point { id, position, displacement, fixed: card.components(places.grid_fixed_components) }
 }
 
 pub fn position_of(deck: Deck, grid: Card, edit known: Map<Id, Frame>) -> Vector {
-  position_at(grid, coordinates_field, resolve(deck, grid.reference(frame_field), edit known))
+  frame = resolve(deck, grid.reference(places.grid_system), edit known)
+  position_at(grid, places.grid_position, frame)
 }
 
 // Returns the sum of a load set's GRAV cards, in basic coordinates.
@@ -173,13 +164,13 @@ pub fn gravity(deck: Deck, set: Id) -> Vector {
   for card in deck.cards {
     if card.card_type is not :grav or card.id != set { continue }
 
-    system = card.reference(frame_field)
+    system = card.reference(places.grav_system)
     frame = resolve(deck, system, edit known)
     if system is some(id) and frame.shape is not :rectangular {
       fail Problem { line: card.line, message: "{id.describe()} is {frame.shape.name}" }
     }
 
-    local = vector_at(card, direction_field).scale(coordinate(card, acceleration_field))
+    local = vector_at(card, places.grav_vector).scale(coordinate(card, places.grav_scale))
     sum = sum + frame.x.scale(local.x) + frame.y.scale(local.y) + frame.z.scale(local.z)
     if not magnitude(sum).is_finite() { fail too_large(card) }
   }
@@ -190,9 +181,9 @@ pub fn gravity(deck: Deck, set: Id) -> Vector {
 // Returns which way a FORCE or a MOMENT acts in its own system, up to its sign, or none if it's
 // zero. No part is over 1, so that its products fit a float.
 pub fn line_of_action(load: Card) -> Vector? {
-  vector = vector_at(load, load_vector_field)
+  vector = vector_at(load, places.point_load_vector)
   largest = vector.max_abs_component()
-  if largest == 0.0 or coordinate(load, load_scale_field) == 0.0 { return none }
+  if largest == 0.0 or coordinate(load, places.point_load_scale) == 0.0 { return none }
   vector.map(part => part / largest)
 }
 
@@ -213,7 +204,7 @@ fn resolve(deck: Deck, wanted: Id?, edit known: Map<Id, Frame>) -> Frame {
     card = deck.card(id)
     if chain.has(id) { fail problem(card, "is defined in terms of itself") }
     chain.add(id)
-    next = card.reference(frame_field)
+    next = card.reference(places.cord2_system)
   }
 
   for id in chain.keys().reversed() {
@@ -233,9 +224,9 @@ fn frame_from(card: Card, parent: Frame) -> Frame {
     else => panic("only CORD2 cards define coordinate systems")
   }
 
-  origin = position_at(card, coordinates_field, parent)
-  on_axis = position_at(card, coordinates_field + 3, parent) - origin
-  in_plane = position_at(card, coordinates_field + 6, parent) - origin
+  origin = position_at(card, places.cord2_origin, parent)
+  on_axis = position_at(card, places.cord2_on_z_axis, parent) - origin
+  in_plane = position_at(card, places.cord2_in_xz_plane, parent) - origin
   if on_axis.normalize() is some(z) and in_plane.normalize() is some(toward_x) {
     normal = z.cross(toward_x)
     if normal.length() >= min_sine and normal.normalize() is some(y) {

@@ -6,6 +6,7 @@ import ./cards { Card }
 import ./decks { Deck }
 import ./geometry { Frame, Vector }
 import ./ids { Id, Item }
+import ./places
 import ./reading { Problem }
 import ./seams { Link, Refusal }
 import ./shapes
@@ -66,11 +67,11 @@ fn shape_fault(deck: Deck, card: Card, moves: Moves, edit known: Map<Id, Frame>)
 }
 
 // Something that a card gives in a system at a point, with the fields that name those two.
-table Aim     | point_field: Size | system_field: Size | noun: Str {
-  load        | 0                 | 1                  | "vector"
-  mass        | 0                 | 1                  | "CID"
-  bush        | 1                 | 6                  | "CID"
-  bush_offset | 1                 | 8                  | "OCID"
+table Aim     | point_place: Size        | system_place: Size         | noun: Str {
+  load        | places.point_load_point  | places.point_load_system   | "vector"
+  mass        | places.conm2_point       | places.conm2_system        | "CID"
+  bush        | places.cbush_first_point | places.cbush_system        | "CID"
+  bush_offset | places.cbush_first_point | places.cbush_offset_system | "OCID"
 }
 
 fn aims(card_type: CardType) -> List<Aim> {
@@ -87,9 +88,9 @@ const axes: List<Vector> = [vec3(1.0, 0.0, 0.0), vec3(0.0, 1.0, 0.0), vec3(0.0, 
 // Near the axis of a curved system, even a tiny move can turn its directions right around.
 fn turn_fault(deck: Deck, card: Card, moves: Moves, edit known: Map<Id, Frame>) -> Text? {
   for aim in aims(card.card_type) {
-    point = card.reference(aim.point_field) else panic("this slot only takes a point")
+    point = card.reference(aim.point_place) else panic("this slot only takes a point")
     move = moves.get(point) else continue
-    system = card.reference(aim.system_field) else continue
+    system = card.reference(aim.system_place) else continue
     frame = geometry.curved_frame(deck, system, edit known) else continue
 
     // A load only has its own direction, so one along the axis may cross it.

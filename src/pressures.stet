@@ -2,12 +2,12 @@
 // elements and gain other decks', so it's read as one card for each shell that's in it.
 import ./cards
 import ./ids { IdNumber }
+import ./places
 import ./reading { Problem, RawCard }
 
-// Where things are among a PLOAD4's fields, of which its set is the first.
-const element_field = 1
-const thru_field = 6
-const last_element_field = 7
+const raw_element = places.in_raw_card(places.pload4_element)
+const raw_thru = places.in_raw_card(places.pload4_thru)
+const raw_last_element = places.in_raw_card(places.pload4_last_element)
 
 pub fn expand_ranges(take raws: List<RawCard>) -> List<RawCard> {
   // Each range gives way to its own cards, and the other cards stay as they are, in their order.
@@ -32,7 +32,7 @@ spec fn stand_ins(raw: RawCard, raws: [RawCard]) -> [RawCard] {
 }
 
 fn is_range(raw: RawCard) -> Bool {
-  raw.name == "PLOAD4" and raw.fields.get(thru_field)?.equals_no_case_ascii("THRU") == true
+  raw.name == "PLOAD4" and raw.fields.get(raw_thru)?.equals_no_case_ascii("THRU") == true
 }
 
 fn shell_numbers(raws: [RawCard]) -> List<IdNumber> {
@@ -47,7 +47,7 @@ fn shell_numbers(raws: [RawCard]) -> List<IdNumber> {
 fn expand(raw: RawCard, shells: [IdNumber]) -> List<RawCard> {
   claim if succeeds { result.size > 0 }
 
-  (first, last) = (cards.number_at(raw, element_field), cards.number_at(raw, last_element_field))
+  (first, last) = (cards.number_at(raw, raw_element), cards.number_at(raw, raw_last_element))
   covered = ids.in_range(shells, first, last)
   if covered.is_empty() {
     message = "PLOAD4 {raw.fields[0]}: this deck has no CTRIA3 or CQUAD4 in {first} THRU {last}"
@@ -55,11 +55,11 @@ fn expand(raw: RawCard, shells: [IdNumber]) -> List<RawCard> {
   }
 
   var fields = copy raw.fields, expanded = List<RawCard>()
-  fields[thru_field] = ""
-  fields[last_element_field] = ""
+  fields[raw_thru] = ""
+  fields[raw_last_element] = ""
   for number in covered {
     var card = RawCard { name: raw.name, line: raw.line, fields }
-    card.fields[element_field] = "{number}"
+    card.fields[raw_element] = "{number}"
     while card.fields.last() == "" { _ = card.fields.pop() }
     expanded.push(card)
   }

@@ -2,8 +2,7 @@
 // point or components depends on what came before it.
 part of cards
 
-// Where things are among a raw card's fields, of which its own number is the first.
-const first_group_field = 4
+const raw_first_group = places.in_raw_card(places.rbe3_first_group)
 const fields_per_row = 8
 
 // Every field stays in its place, since UM, its pairs and ALPHA are known by theirs.
@@ -41,7 +40,7 @@ fn parse_groups(raw: RawCard, end: Size, own: Id) -> List<Field> {
 
   // `last` is the slot of the last field that wasn't blank.
   var fields = List<Field>(), last: Slot? = none
-  for at in first_group_field..end {
+  for at in raw_first_group..end {
     invariant fields.size == at - 4 and are_rbe3_fields(fields, raw, 4, own)
     invariant (last == Slot.real) == follows_weight(raw, at)
 

@@ -4,12 +4,8 @@ import ./cards { Card, Field }
 import ./chains
 import ./decks { Deck }
 import ./ids { Id, Item }
+import ./places
 import ./seams { Refusal }
-
-// Where things are among a card's fields.
-const rbe2_components_field = 1
-const rbe2_first_dependent_field = 2
-const rbe3_reference_field = 1
 
 // The element is in the point's own deck.
 pub data Dependence { element: Id, point: Item, component: u8 }
@@ -107,8 +103,13 @@ fn dependences_on(deck: Size, card: Card, points: Set<Item>) -> List<Dependence>
     point = Item { deck, id }
     if not points.has(point) { continue }
 
-    components =
-      card.components(if card.card_type is :rbe2 { rbe2_components_field } else { at + 1 })
+    place = if card.card_type is :rbe2 {
+      places.rbe2_components
+    } else {
+      places.rbe3_components(at)
+    }
+
+    components = card.components(place)
     dependences.extend(components.map(component => Dependence {
       element: card.id,
       point,
@@ -121,13 +122,13 @@ fn dependences_on(deck: Size, card: Card, points: Set<Item>) -> List<Dependence>
 
 // Returns the start and the end of the fields whose points are dependent.
 fn dependent_fields(card: Card) -> (Size, Size) {
-  if card.card_type is :rbe2 { return (rbe2_first_dependent_field, card.fields.size) }
+  if card.card_type is :rbe2 { return (places.rbe2_first_dependent, card.fields.size) }
 
   um = card.fields.find_where(field => field is :value(text) and text.equals_no_case_ascii("UM"))
   if um is some(at) {
     (at, card.fields.size)
   } else {
-    (rbe3_reference_field, rbe3_reference_field + 1)
+    (places.rbe3_reference_point, places.rbe3_reference_point + 1)
   }
 }
 

@@ -3,6 +3,7 @@ import vectors { vec3 }
 import ./cards { Card }
 import ./geometry { Vector }
 import ./ids { Id }
+import ./places
 
 // A corner's own point, and then the other end of each of its edges, as the card counts its points.
 pub type Corner = List<Size>
@@ -43,10 +44,6 @@ pub table Shape | corners: List<Corner> {
   brick         | brick
 }
 
-// Where things are among a CBUSH's fields.
-const second_point_field = 2
-const system_field = 6
-
 // Returns none if the card means the same however its points lie to one another.
 pub fn of(card: Card) -> Shape? {
   match card.card_type {
@@ -63,14 +60,16 @@ pub fn of(card: Card) -> Shape? {
 
 // A grounded bush has just one point, and even a CID of 0 gives a bush its axes.
 fn takes_axis_from_points(bush: Card) -> Bool {
-  bush.reference(second_point_field) is not none
-    and bush.reference(system_field) is none
-    and bush.value(system_field).is_empty()
+  bush.reference(places.cbush_second_point) is not none
+    and bush.reference(places.cbush_system) is none
+    and bush.value(places.cbush_system).is_empty()
 }
 
-// Returns the points at an element's corners, which follow its property.
+// Returns the points at an element's corners.
 pub fn Shape.points(self, card: Card) -> List<Id> {
-  @corners.map(corner => card.reference(corner[0]) else panic("a corner's slot only takes a point"))
+  List.filled_by(@corners.size, at => {
+    card.reference(places.first_corner + at) else panic("a corner's slot only takes a point")
+  })
 }
 
 // Floats blur a position by less than this share of the element's largest coordinate.

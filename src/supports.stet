@@ -5,6 +5,7 @@ import ./chains
 import ./decks { Deck }
 import ./ids { Item }
 import ./numbers
+import ./places
 import ./rigid { Dependence }
 import ./seams { Refusal }
 
@@ -176,8 +177,10 @@ fn holds_on(deck: Size, card: Card, points: Set<Item>) -> List<Hold> {
     point = Item { deck, id }
     if not points.has(point) { continue }
 
-    components = card.components(if card.card_type is :spc { at + 1 } else { 0 })
-    written = if card.card_type is :spc { card.value(at + 2) } else { "" }
+    is_spc = card.card_type is :spc
+    components =
+      card.components(if is_spc { places.spc_components(at) } else { places.spc1_components })
+    written = if is_spc { card.value(places.spc_value(at)) } else { "" }
     value = if written.is_empty() { "0." } else { written }
     holds.extend(components.map(component => Hold { set, point, component, value }))
   }
