@@ -1,10 +1,14 @@
 // Gravity acts on the whole model, so a joined set takes it from just one deck.
 import printf
+import vectors { Vec3 }
 import ./cards { Card, Field }
 import ./chains
+import ./coordinates
 import ./decks { Deck }
+import ./frames { Frame }
 import ./geometry { Vector }
 import ./ids { Id, Item }
+import ./places
 import ./reading { Problem }
 import ./seams { Refusal }
 
@@ -96,12 +100,33 @@ fn check_agrees(models: [Deck], set: Item, kept: Item) {
 }
 
 fn total(models: [Deck], set: Item) -> Vector {
-  geometry.gravity(models[set.deck], set.id) catch Problem(problem) {
+  add_up(models[set.deck], set.id) catch Problem(problem) {
     reason = "line {problem.line}: {problem.message}"
     fail Refusal {
       message: "the GRAV cards in {decks.label(models, set)} can't be compared: {reason}",
     }
   }
+}
+
+// Returns the sum of a load set's GRAV cards, in basic coordinates.
+fn add_up(deck: Deck, set: Id) -> Vector {
+  var known = Map<Id, Frame>(), sum: Vector = Vec3.zero()
+  for card in deck.cards {
+    if card.card_type is not :grav or card.id != set { continue }
+
+    system = card.reference(places.grav_system)
+    frame = frames.resolve(deck, system, edit known)
+    if system is some(id) and frame.kind is not :rectangular {
+      fail Problem { line: card.line, message: "{id.describe()} is {frame.kind.name}" }
+    }
+
+    local =
+      coordinates.vector(card, places.grav_vector).scale(coordinates.real(card, places.grav_scale))
+    sum = sum + frame.x.scale(local.x) + frame.y.scale(local.y) + frame.z.scale(local.z)
+    if not geometry.magnitude(sum).is_finite() { fail coordinates.too_large(card) }
+  }
+
+  sum
 }
 
 fn show(vector: Vector) -> Text {

@@ -4,7 +4,8 @@ part joining_rules
 import ./assemblies
 import ./chains { Collapsed, Pair }
 import ./decks { Deck }
-import ./geometry { Point }
+import ./geometry
+import ./grids { Point }
 import ./ids { Item }
 import ./moves
 import ./rigid

@@ -3,8 +3,11 @@
 import vectors { vec3 }
 import ./card_types { CardType }
 import ./cards { Card }
+import ./coordinates
 import ./decks { Deck }
-import ./geometry { Frame, Vector }
+import ./frames { Frame }
+import ./geometry { Vector }
+import ./grids
 import ./ids { Id, Item }
 import ./places
 import ./reading { Problem }
@@ -58,7 +61,7 @@ fn shape_fault(deck: Deck, card: Card, moves: Moves, edit known: Map<Id, Frame>)
   var before = List<Vector>(), after = List<Vector>()
   for id in points {
     move = moves.get(id)
-    from = move?.from else geometry.position_of(deck, deck.card(id), edit known)
+    from = move?.from else grids.position_of(deck, deck.card(id), edit known)
     before.push(from)
     after.push(move?.to else from)
   }
@@ -91,11 +94,11 @@ fn turn_fault(deck: Deck, card: Card, moves: Moves, edit known: Map<Id, Frame>) 
     point = card.reference(aim.point_place) else panic("this slot only takes a point")
     move = moves.get(point) else continue
     system = card.reference(aim.system_place) else continue
-    frame = geometry.curved_frame(deck, system, edit known) else continue
+    frame = frames.resolve_curved(deck, system, edit known) else continue
 
     // A load only has its own direction, so one along the axis may cross it.
     directions: List<Vector> = if aim is :load {
-      [geometry.line_of_action(card) else continue]
+      [line_of_action(card) else continue]
     } else {
       axes
     }
@@ -109,6 +112,15 @@ fn turn_fault(deck: Deck, card: Card, moves: Moves, edit known: Map<Id, Frame>) 
   }
 
   none
+}
+
+// Returns which way a FORCE or a MOMENT acts in its own system, up to its sign, or none if it's
+// zero. No part is over 1, so that its products fit a float.
+fn line_of_action(load: Card) -> Vector? {
+  vector = coordinates.vector(load, places.point_load_vector)
+  largest = vector.max_abs_component()
+  if largest == 0.0 or coordinates.real(load, places.point_load_scale) == 0.0 { return none }
+  vector.map(part => part / largest)
 }
 
 fn refusal(deck: Deck, card: Card, reason: Str) -> Refusal {

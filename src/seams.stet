@@ -1,7 +1,8 @@
 // Pairs the coincident points of two faces that were declared to mate.
 import printf
 import ./decks { Deck }
-import ./geometry { Point }
+import ./geometry
+import ./grids { Point }
 import ./ids { Id, Item }
 import ./nearby { Tree }
 import ./reading { Problem }
@@ -252,7 +253,7 @@ fn ends_of(models: [Deck], side: Side) -> List<End> {
 
   deck = models[side.deck]
   face = deck.faces.get(side.face) else panic("a mate names a face that its deck declares")
-  points = geometry.locate(deck, face.keys()) catch Problem(problem) {
+  points = grids.locate(deck, face.keys()) catch Problem(problem) {
     fail Refusal { message: "line {problem.line} of {deck.name}: {problem.message}" }
   }
 

@@ -1,10 +1,13 @@
+import vectors { Vec3 }
+import ./reading { Problem }
+
 // Returns point 1 of a deck.
 fn point(text: Str) -> Point {
   locate(decks.parse("legs", text), [Id { kind: :point, number: 1 }])[0]
 }
 
 fn is_at(text: Str, x: F64, y: F64, z: F64) -> Bool {
-  distance(point(text).position, Vec3 { x, y, z }) < 1e-12
+  geometry.distance(point(text).position, Vec3 { x, y, z }) < 1e-12
 }
 
 // The fields of a system that's lined up with the one that it's defined in.
@@ -49,33 +52,6 @@ test "a point that can't be placed is refused" {
 
 expect point("GRID,1,,,,,,631").fixed == "136".bytes
 expect point("GRID,1,,,,,-1").displacement is none
-
-fn directions(name: Str, fields: Str) -> Frame {
-  point("GRID,1,,,,,7\n{name},7,,{fields}").displacement else panic("it isn't a fluid point")
-}
-
-test "systems have the same directions if only an origin that doesn't matter differs" {
-  raised = "0.,0.,5.,0.,0.,6.\n,1.,0.,5."
-  aside = "5.,0.,0.,5.,0.,1.\n,6.,0.,0."
-  turned = "0.,0.,0.,0.,0.,1.\n,1.,.001,0."
-  cylinder = directions("CORD2C", upright)
-
-  expect directions("CORD2R", aside).matches(basic, 1e-4)
-  expect not directions("CORD2R", turned).matches(basic, 1e-4)
-  expect not cylinder.matches(basic, 1e-4)
-  expect directions("CORD2C", raised).matches(cylinder, 1e-4)
-  expect not directions("CORD2C", aside).matches(cylinder, 1e-4)
-  expect not directions("CORD2S", raised).matches(directions("CORD2S", upright), 1e-4)
-}
-
-test "curved systems may be turned about their axis, but not tilted or reversed" {
-  name = each("CORD2C", "CORD2S")
-  frame = directions(name, upright)
-
-  expect directions(name, "0.,0.,0.,0.,0.,1.\n,-1.,2.,0.").matches(frame, 1e-4)
-  expect not directions(name, "0.,0.,0.,0.,.001,1.\n,1.,0.,0.").matches(frame, 1e-4)
-  expect not directions(name, "0.,0.,0.,0.,0.,-1.\n,1.,0.,0.").matches(frame, 1e-4)
-}
 
 test "a point is refused if its system carries it beyond the largest float" {
   turned = "CORD2R,7,,0.,0.,0.,0.,0.,1.\n,1.,1.,0."
