@@ -26,6 +26,9 @@ pub fn Field.text(self) -> Text {
   }
 }
 
+// Names a card by its type and its number, as in "LOAD 10".
+pub fn Card.describe(self) -> Text { "{@card_type.title()} {@id.number}" }
+
 // Returns none if the field is blank or holds a value.
 pub fn Card.reference(self, at: Size) -> Id? {
   if @fields.get(at) is some(:reference(id)) { id } else { none }

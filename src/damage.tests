@@ -4,7 +4,8 @@ import ./decks
 import ./joining
 import ./output
 import ./reading { Problem }
-import ./seams { Mate, Refusal, Side }
+import ./refusals { Refusal }
+import ./seams { Mate, Side }
 
 const panels: [u8] = embed "../examples/deck.bdf"
 const legs: [u8] = embed "../examples/legs.bdf"

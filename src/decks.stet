@@ -62,6 +62,9 @@ pub fn label(models: [Deck], item: Item) -> Text {
   "{item.id.describe()} of {models[item.deck].name}"
 }
 
+// Names one of this deck's cards, as in "LOAD 10 of a".
+pub fn Deck.label_card(self, card: Card) -> Text { "{card.describe()} of {@name}" }
+
 pub fn parse(name: Str, file: [u8]) -> Deck {
   // The deck has a card for each one in the file, in order, once ranges of pressures are expanded.
   claim if succeeds {
@@ -165,7 +168,7 @@ fn check_combinations(all: [Card], definitions: Map<Id, Size>) {
 }
 
 fn problem(card: Card, what: Str) -> Problem {
-  Problem { line: card.line, message: "{card.card_type.title()} {card.id.number} {what}" }
+  Problem { line: card.line, message: "{card.describe()} {what}" }
 }
 
 // Several lines may add to one face.

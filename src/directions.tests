@@ -6,7 +6,8 @@ import vectors { vec3 }
 import ./decks { Deck }
 import ./geometry { Vector }
 import ./joining
-import ./seams { Mate, Refusal, Side }
+import ./refusals { Refusal }
+import ./seams { Mate, Side }
 import ./typist { pick }
 
 // The angles are in degrees, in a tilted system that all the decks share. `tilt` is from its z

@@ -10,7 +10,7 @@ import ./geometry { Vector }
 import ./ids { Id, Item }
 import ./places
 import ./reading { Problem }
-import ./seams { Refusal }
+import ./refusals { Refusal }
 
 // As a share of the kept gravity's length.
 const max_difference = 0.0001
@@ -95,7 +95,7 @@ fn check_agrees(models: [Deck], set: Item, kept: Item) {
   (wanted, found) = (total(models, kept), total(models, set))
   if not (geometry.magnitude(found - wanted) <= max_difference * geometry.magnitude(wanted)) {
     reason = "their GRAV cards come to {show(found)} and {show(wanted)} in basic coordinates"
-    fail seams.cannot_join(models, set, kept, reason)
+    fail refusals.cannot_join(models, set, kept, reason)
   }
 }
 
@@ -164,9 +164,9 @@ fn check_load(
   for id in members {
     member = Item { deck, id }
     if not own.has(member) and sources.get(joins.get(member) else member) is some(source) {
-      load = "LOAD {card.id.number} of {models[deck].name}"
+      load = models[deck].label_card(card)
       reason = "{load} already reaches a GRAV, and would gain another"
-      fail seams.cannot_join(models, member, source, reason)
+      fail refusals.cannot_join(models, member, source, reason)
     }
   }
 }

@@ -8,8 +8,9 @@ import ./geometry
 import ./grids { Point }
 import ./ids { Item }
 import ./moves
+import ./refusals { Refusal }
 import ./rigid
-import ./seams { End, Link, Mate, Refusal, Seam, Survey }
+import ./seams { End, Link, Mate, Seam, Survey }
 
 pub data Joining {
   // Each point that's left out, with the point that takes its place.
@@ -142,7 +143,7 @@ fn check_replaceable(models: [Deck], dropped: End, kept: End, tolerance: F64) {
     return
   }
 
-  fail seams.cannot_join(models, dropped.item(), kept.item(), reason)
+  fail refusals.cannot_join(models, dropped.item(), kept.item(), reason)
 }
 
 // Near the axis of a curved system, even a tiny move can turn a point's directions right around.

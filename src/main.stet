@@ -15,7 +15,8 @@ import ./names
 import ./numbering { OutOfNumbers }
 import ./output
 import ./reading { Problem }
-import ./seams { LeftOver, Mate, Refusal, Seam, Side }
+import ./refusals { Refusal }
+import ./seams { LeftOver, Mate, Seam, Side }
 import ./sets
 import ./supports { Clash }
 
@@ -228,7 +229,8 @@ fn run(options: Options) {
 
 fn warn_of_gained_gravity(models: [Deck], set_joins: Map<Item, Item>) {
   for item in gravity.find_loads_gaining_several(models, set_joins) {
-    load = "LOAD {item.id.number} of {models[item.deck].name}"
+    deck = models[item.deck]
+    load = deck.label_card(deck.card(item.id))
     warn("{load} had no GRAV, and gains gravity through two or more members, which will add up")
   }
 }

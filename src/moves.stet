@@ -11,7 +11,8 @@ import ./grids
 import ./ids { Id, Item }
 import ./places
 import ./reading { Problem }
-import ./seams { Link, Refusal }
+import ./refusals { Refusal }
+import ./seams { Link }
 import ./shapes
 
 data Move { from: Vector, to: Vector }
@@ -124,5 +125,5 @@ fn line_of_action(load: Card) -> Vector? {
 }
 
 fn refusal(deck: Deck, card: Card, reason: Str) -> Refusal {
-  Refusal { message: "{card.card_type.title()} {card.id.number} of {deck.name}: {reason}" }
+  Refusal { message: "{deck.label_card(card)}: {reason}" }
 }

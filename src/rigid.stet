@@ -5,7 +5,7 @@ import ./chains
 import ./decks { Deck }
 import ./ids { Id, Item }
 import ./places
-import ./seams { Refusal }
+import ./refusals { Refusal }
 
 // The element is in the point's own deck.
 pub data Dependence { element: Id, point: Item, component: u8 }
@@ -133,13 +133,11 @@ fn dependent_fields(card: Card) -> (Size, Size) {
 }
 
 fn overconstrained(models: [Deck], a: Dependence, b: Dependence) -> Refusal {
-  (a_deck, b_deck) = (models[a.point.deck].name, models[b.point.deck].name)
-  points =
-    "{a.point.id.describe()} of {a_deck} can't be joined to {b.point.id.describe()} of {b_deck}"
-  elements = "rigid {a.element.describe()} of {a_deck} and rigid {b.element.describe()} of {b_deck}"
-  Refusal {
-    message: "{points}: component {Char(a.component)} would be dependent in both {elements}",
-  }
+  elements = [a, b]
+    .map(found => "rigid {decks.label(models, Item { ..found.point, id: found.element })}")
+    .join(" and ")
+  reason = "component {Char(a.component)} would be dependent in both {elements}"
+  refusals.cannot_join(models, a.point, b.point, reason)
 }
 
 // No component of a point of the joined deck is dependent in rigid elements of two decks.

@@ -6,18 +6,11 @@ import ./grids { Point }
 import ./ids { Id, Item }
 import ./nearby { Tree }
 import ./reading { Problem }
+import ./refusals { Refusal }
 
 // A face, by the position of its deck and its name there.
 pub data Side { deck: Size, face: Text }
 pub data Mate { left: Side, right: Side }
-
-pub data Refusal { message: Text }
-
-pub fn cannot_join(models: [Deck], a: Item, b: Item, reason: Str) -> Refusal {
-  Refusal {
-    message: "{decks.label(models, a)} can't be joined to {decks.label(models, b)}: {reason}",
-  }
-}
 
 // One of a face's points.
 pub data End { deck: Size, point: Point }

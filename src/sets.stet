@@ -2,7 +2,7 @@
 import ./chains { Collapsed, Pair }
 import ./decks { Deck }
 import ./ids { Item }
-import ./seams { Refusal }
+import ./refusals { Refusal }
 
 // Returns each set that gives up its number, with the set whose number it takes.
 pub fn join(models: [Deck], pairs: [Pair]) -> Map<Item, Item> {
@@ -41,15 +41,11 @@ fn check_plain(models: [Deck], joined: Item, kept: Item) {
   claim succeeds == not (is_combination(models, joined) or is_combination(models, kept))
 
   for set in [joined, kept] {
-    card_type = models[set.deck].card(set.id).card_type
-    if card_type.is_combination() {
-      culprit = "{card_type.title()} {set.id.number} of {models[set.deck].name}"
-      fail seams.cannot_join(
-        models,
-        joined,
-        kept,
-        "{culprit} is a combination, so join its members",
-      )
+    deck = models[set.deck]
+    card = deck.card(set.id)
+    if card.card_type.is_combination() {
+      reason = "{deck.label_card(card)} is a combination, so join its members"
+      fail refusals.cannot_join(models, joined, kept, reason)
     }
   }
 }

@@ -3,7 +3,8 @@
 import random { Rng }
 import ./decks { Deck }
 import ./joining
-import ./seams { Mate, Refusal, Side }
+import ./refusals { Refusal }
+import ./seams { Mate, Side }
 import ./typist { pick }
 
 type Spot = [Int; 3]

@@ -6,8 +6,8 @@ import ./decks { Deck }
 import ./ids { Item }
 import ./numbers
 import ./places
+import ./refusals { Refusal }
 import ./rigid { Dependence }
-import ./seams { Refusal }
 
 // The set is in the point's own deck. A component is a digit, and a value is as it was written.
 pub data Hold { set: Item, point: Item, component: u8, value: Text }
@@ -71,7 +71,7 @@ fn amount(value: Str) -> numbers.Number? { numbers.parse(value)?.as_real() }
 
 fn conflicting(models: [Deck], a: Hold, b: Hold) -> Refusal {
   values = [a, b].map(hold => "{hold.value} in {decks.label(models, hold.set)}").join(", but ")
-  seams.cannot_join(
+  refusals.cannot_join(
     models,
     a.point,
     b.point,
