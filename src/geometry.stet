@@ -1,4 +1,5 @@
 // Lengths of vectors, and the distances and angles between them.
+import printf
 import vectors { Vec3 }
 
 pub type Vector = Vec3<F64>
@@ -29,3 +30,6 @@ spec fn is_near(a: Vector, b: Vector, tolerance: F64) -> Bool {
     and -tolerance <= a.y - b.y <= tolerance
     and -tolerance <= a.z - b.z <= tolerance
 }
+
+// Four significant digits hide the noise of binary floats.
+pub fn show_length(length: F64) -> Text { printf.format_double(length, 'g', 4) }

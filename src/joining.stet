@@ -132,7 +132,7 @@ fn check_replaceable(models: [Deck], dropped: End, kept: End, tolerance: F64) {
 
   gap = seams.gap(dropped, kept)
   reason = if not (gap <= tolerance) {
-    "a chain of mates would move it by {seams.show_length(gap)}, which is over the tolerance"
+    "a chain of mates would move it by {geometry.show_length(gap)}, which is over the tolerance"
   } else if not systems_match {
     "their displacement coordinate systems (CD) differ"
   } else if not directions_agree(dropped.point, kept.point) {

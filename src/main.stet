@@ -8,17 +8,18 @@ import ./assemblies { Assembly }
 import ./chains { Pair }
 import ./decks { Deck }
 import ./gravity
-import ./ids { Item, Kind }
+import ./ids { Kind }
 import ./joining
 import ./mates { BadOption }
+import ./messages
 import ./names
 import ./numbering { OutOfNumbers }
 import ./output
 import ./reading { Problem }
 import ./refusals { Refusal }
-import ./seams { LeftOver, Mate, Seam, Side }
+import ./seams { Mate }
 import ./sets
-import ./supports { Clash }
+import ./supports
 
 // Joins bulk data decks into one, renumbering only the identifiers that collide. A deck is named
 // after its file, and declares a face with a comment such as `$FACE top 1 2 10 THRU 20`.
@@ -96,11 +97,7 @@ fn read_decks(files: [cli.File]) -> List<Deck> {
       fail Failure { cause: :refused, message: "{file.text()}:{problem.line}: {problem.message}" }
     }
 
-    if deck.skipped_lines > 0 {
-      lines = deck.skipped_lines.with_noun("line", "lines")
-      warn("{file.text()}: left out {lines} before BEGIN BULK or after ENDDATA")
-    }
-
+    messages.warn_of_skipped_lines(file.text(), deck)
     models.push(deck)
   }
 
@@ -221,73 +218,14 @@ fn run(options: Options) {
     fail Failure { cause: :unwritable, message: "{e.unquoted()}" }
   }
 
-  for seam in joined.seams { report_seam(assembly.decks, seam) }
-  warn_of_renumbered_sets(assembly)
-  warn_of_clashes(assembly.decks, clashes)
-  warn_of_gained_gravity(assembly.decks, set_joins)
+  for seam in joined.seams { messages.report_seam(assembly.decks, seam) }
+  messages.warn_of_renumbered_sets(assembly)
+  messages.warn_of_clashes(assembly.decks, clashes)
+  messages.warn_of_gained_gravity(
+    assembly.decks,
+    gravity.find_loads_gaining_several(assembly.decks, set_joins),
+  )
 }
-
-fn warn_of_gained_gravity(models: [Deck], set_joins: Map<Item, Item>) {
-  for item in gravity.find_loads_gaining_several(models, set_joins) {
-    deck = models[item.deck]
-    load = deck.label_card(deck.card(item.id))
-    warn("{load} had no GRAV, and gains gravity through two or more members, which will add up")
-  }
-}
-
-// A test support may hold a whole face, so a set gets one line for each deck that it clashes with.
-fn warn_of_clashes(models: [Deck], clashes: [Clash]) {
-  for _, group in clashes.group_by(clash => (clash.hold.set, clash.dependence.point.deck)) {
-    others = Set.of(group.map(clash => clash.hold.point)).size - 1
-    more = if others > 0 {
-      ", and likewise at {others.with_noun("more point", "more points")}"
-    } else {
-      ""
-    }
-
-    warn("{group[0].describe(models)}{more}")
-  }
-}
-
-// Case control picks sets by number. With the old one it would still run, but without these cards.
-fn warn_of_renumbered_sets(assembly: Assembly) {
-  for index, deck in assembly.decks {
-    for id, _ in deck.definitions {
-      if not id.kind.is_set { continue }
-
-      new = assembly.new_id(Item { deck: index, id })
-      if new != id {
-        warn(
-          "{id.describe()} of {deck.name} is now {new.number}, so case control has to select that"
-        )
-      }
-    }
-  }
-}
-
-fn report_seam(models: [Deck], seam: Seam) {
-  gaps = seam.links.map(link => seams.gap(link.left, link.right))
-  widest = gaps.max() else panic("a seam has at least one link")
-  faces = "{seam.mate.left.label(models)}={seam.mate.right.label(models)}"
-  pairs = seam.links.size.with_noun("pair", "pairs")
-  tell("{faces}: joined {pairs} of points, at most {seams.show_length(widest)} apart")
-  warn_of_left_over(models, seam.mate.left, seam.left_over)
-  warn_of_left_over(models, seam.mate.right, seam.right_over)
-}
-
-// A point with no partner may be a crack in the model, or just the rest of a larger face.
-fn warn_of_left_over(models: [Deck], side: Side, points: LeftOver) {
-  if points.count == 0 { return }
-
-  shown = points.first.map(id => "{id.number}").join(", ")
-  unnamed = points.count - points.first.size
-  more = if unnamed > 0 { " and {unnamed} more" } else { "" }
-  noun = if points.count == 1 { "point" } else { "points" }
-  warn("{side.label(models)} has no partner there for {noun} {shown}{more}")
-}
-
-fn warn(message: Str) { tell("warning: {message}") }
-fn tell(message: Str) { Log.line("deckjoin: {system.unquoted_line(message)}") }
 
 fn main() -> u8 {
   options = cli.read<Options>("deckjoin") catch e { return cli.report(e) }

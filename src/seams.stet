@@ -1,5 +1,4 @@
 // Pairs the coincident points of two faces that were declared to mate.
-import printf
 import ./decks { Deck }
 import ./geometry
 import ./grids { Point }
@@ -262,10 +261,7 @@ fn ambiguous(models: [Deck], end: End, first: End, second: End) -> Refusal {
 fn apart(models: [Deck], mate: Mate, sample: End, others: [End]) -> Refusal {
   nearest = others.min_by(other => gap(sample, other)) else panic("a face has at least one point")
   faces = "{mate.left.label(models)} and {mate.right.label(models)}"
-  example =
-    "{sample.label(models)} is {show_length(gap(sample, nearest))} from {nearest.label(models)}"
+  distance = geometry.show_length(gap(sample, nearest))
+  example = "{sample.label(models)} is {distance} from {nearest.label(models)}"
   Refusal { message: "{faces} have no coincident points: {example}, the nearest" }
 }
-
-// Four significant digits hide the noise of binary floats.
-pub fn show_length(length: F64) -> Text { printf.format_double(length, 'g', 4) }
