@@ -1,24 +1,22 @@
 // deckjoin DECK... --out FILE --map FILE [--mate DECK:FACE=DECK:FACE]... [--tolerance DISTANCE]
 //   [--load DECK:SET=DECK:SET]... [--constraint DECK:SET=DECK:SET]...
 import cli
-import file_changes
 import io
 import system
 import ./assemblies { Assembly }
 import ./chains { Pair }
 import ./decks { Deck }
+import ./failures { Failure, bad_arguments }
 import ./gravity
 import ./ids { Kind }
 import ./joining
 import ./mates { BadOption }
 import ./messages
-import ./names
 import ./numbering { OutOfNumbers }
-import ./output
-import ./reading { Problem }
 import ./refusals { Refusal }
 import ./seams { Mate }
 import ./sets
+import ./storage
 import ./supports
 
 // Joins bulk data decks into one, renumbering only the identifiers that collide. A deck is named
@@ -46,63 +44,8 @@ Options is cli.Cli {
   constraints as "--constraint SETS"
 }
 
-table Cause     | exit_code: u8 {
-  refused       | 1
-  bad_arguments | 2
-  unreadable    | 2
-  unwritable    | 3
-}
-
-data Failure { cause: Cause, message: Text }
-
-// Only `save` changes a file.
-claim never uses files except [files.read, save]
-
-fn bad_arguments(message: Str) -> Failure { Failure { cause: :bad_arguments, message } }
-
-// Outputs are compared by where their names lead, since they needn't exist yet. A shell's pipe is
-// in no folder, so that's denied for one, but it does exist.
-fn are_one_output(out: Path, map: Path) -> Bool {
-  (io.is_within(out, map) and io.is_within(map, out)) catch io.Error { reason: :denied, .. } {
-    io.is_same_file(out, map)
-  }
-}
-
-fn check_files(inputs: [cli.File], out: Path, map: Path) {
-  if are_one_output(out, map) { fail bad_arguments("--out and --map are the same file") }
-
-  for at, deck in inputs {
-    if io.is_same_file(deck.path(), out) or io.is_same_file(deck.path(), map) {
-      fail bad_arguments("{deck.text()} is an input, so it can't be an output too")
-    }
-
-    for earlier in inputs[..at] {
-      if io.is_same_file(deck.path(), earlier.path()) {
-        fail bad_arguments("{deck.text()} is given twice")
-      }
-    }
-  }
-}
-
-fn read_decks(files: [cli.File]) -> List<Deck> {
-  deck_names = names.for_decks(files.map(file => copy file.text()))
-  var models = List<Deck>()
-  for at, file in files {
-    name = deck_names[at]
-    if deck_names[..at].has(name) {
-      fail bad_arguments("two decks would both be called {name}, so rename one")
-    }
-
-    deck = decks.parse(name, io.read(file.path())) catch Problem(problem) {
-      fail Failure { cause: :refused, message: "{file.text()}:{problem.line}: {problem.message}" }
-    }
-
-    messages.warn_of_skipped_lines(file.text(), deck)
-    models.push(deck)
-  }
-
-  models
-}
+// Only `storage.save` changes a file.
+claim never uses files except [files.read, storage.save]
 
 fn parse_mates(models: [Deck], texts: [Text]) -> List<Mate> {
   claim if succeeds {
@@ -125,38 +68,6 @@ fn parse_sets(models: [Deck], kind: Kind, texts: [Text]) -> List<Pair> {
   })
 }
 
-// The deck is on the disk before the map is replaced, and only takes its name afterward. So if
-// either can't be written, both files stay as they were.
-fn save(assembly: Assembly, out: Path, map: Path) {
-  deck_bytes = output.joined_deck(assembly)
-  map_text = output.renumbering_map(assembly)
-  var has_begun = false
-  file_changes.save_by_writer(out, deck => {
-    has_begun = true
-    deck.add(deck_bytes)
-    deck.sync()
-    write_output(map, map_text)
-  }) catch e {
-    // A pipe, a device or a link to one can't be held back like that, so it's written first.
-    may_be_stream = not has_begun and e.reason is :invalid | :not_file | :denied
-    if not may_be_stream { fail e }
-
-    write_output(out, deck_bytes)
-    write_output(map, map_text)
-  }
-}
-
-fn write_output(path: Path, contents: [u8]) { io.save_or_print(path, add => add(contents)) }
-
-// Until a file exists, two names for it can look different, as when one is a link to the other.
-// A pipe can take both outputs.
-fn check_both_saved(out: Path, map: Path) {
-  if io.is_same_file(out, map) and io.stat(out)?.kind is some(:file) {
-    message = "--out and --map turned out to be the same file, so the map was lost"
-    fail Failure { cause: :unwritable, message }
-  }
-}
-
 // Decimals that are exactly the tolerance apart may be a little farther as floats. The result stays
 // finite, or a distance that has overflowed would be within it.
 fn widest_gap(tolerance: Tolerance) -> F64 { min(tolerance * 1.000001, F64.max_value()) }
@@ -164,7 +75,7 @@ fn widest_gap(tolerance: Tolerance) -> F64 { min(tolerance * 1.000001, F64.max_v
 fn run(options: Options) {
   // What's saved is the decks that were read, joined by the mates, the tolerance and the pairs of
   // sets that were given.
-  claim before save(saved, _, _) {
+  claim before storage.save(saved, _, _) {
     any joining.join(models, declared, tolerance) returned joined {
       identical(saved.decks, models)
         and (any sets.join(_, pairs) returned set_joins {
@@ -178,7 +89,7 @@ fn run(options: Options) {
             and pairs == loads + constraints
         })
         and identical(tolerance, widest_gap(options.tolerance))
-        and (any read_decks(_) returned read { identical(read, models) })
+        and (any storage.read_decks(_) returned read { identical(read, models) })
         and any parse_mates(_, texts) returned parsed {
           texts == options.mates and parsed == declared
         }
@@ -186,15 +97,15 @@ fn run(options: Options) {
   }
 
   // Nothing is refused once saving has begun.
-  claim if fails Failure(failure) and failure.cause is not :unwritable { save never called }
-  claim if fails Refusal(_) { save never called }
-  claim if succeeds { save returned _ }
+  claim if fails Failure(failure) and failure.cause is not :unwritable { storage.save never called }
+  claim if fails Refusal(_) { storage.save never called }
+  claim if succeeds { storage.save returned _ }
 
   out = options.out.path()
   map = options.map.path()
   models = {
-    check_files(options.decks, out, map)
-    read_decks(options.decks)
+    storage.check_files(options.decks, out, map)
+    storage.read_decks(options.decks)
   } catch io.Error(e) {
     fail Failure { cause: :unreadable, message: "{e.unquoted()}" }
   }
@@ -212,8 +123,8 @@ fn run(options: Options) {
   }
 
   {
-    save(assembly, out, map)
-    check_both_saved(out, map)
+    storage.save(assembly, out, map)
+    storage.check_both_saved(out, map)
   } catch io.Error(e) {
     fail Failure { cause: :unwritable, message: "{e.unquoted()}" }
   }
