@@ -4,17 +4,13 @@ import cli
 import io
 import system
 import ./assemblies { Assembly }
-import ./chains { Pair }
-import ./decks { Deck }
-import ./failures { Failure, bad_arguments }
+import ./failures { Failure }
 import ./gravity
-import ./ids { Kind }
 import ./joining
-import ./mates { BadOption }
 import ./messages
 import ./numbering { OutOfNumbers }
+import ./pairings
 import ./refusals { Refusal }
-import ./seams { Mate }
 import ./sets
 import ./storage
 import ./supports
@@ -47,27 +43,6 @@ Options is cli.Cli {
 // Only `storage.save` changes a file.
 claim never uses files except [files.read, storage.save]
 
-fn parse_mates(models: [Deck], texts: [Text]) -> List<Mate> {
-  claim if succeeds {
-    result.size == texts.size and every at, mate in result { mates.names(texts[at], mate, models) }
-  }
-
-  texts.map(text => mates.parse(models, text) catch BadOption(bad) {
-    fail bad_arguments("--mate {text}: {bad.message}")
-  })
-}
-
-fn parse_sets(models: [Deck], kind: Kind, texts: [Text]) -> List<Pair> {
-  claim if succeeds {
-    result.size == texts.size
-      and every at, pair in result { mates.names_sets(texts[at], kind, pair, models) }
-  }
-
-  texts.map(text => mates.parse_sets(models, kind, text) catch BadOption(bad) {
-    fail bad_arguments("--{kind.name} {text}: {bad.message}")
-  })
-}
-
 // Decimals that are exactly the tolerance apart may be a little farther as floats. The result stays
 // finite, or a distance that has overflowed would be within it.
 fn widest_gap(tolerance: Tolerance) -> F64 { min(tolerance * 1.000001, F64.max_value()) }
@@ -84,13 +59,13 @@ fn run(options: Options) {
             and gravity.no_load_gains_more(models, set_joins)
             and supports.values_agree(models, joined.joins, set_joins)
             and supports.joined_sets_avoid_dependents(models, joined.joins, set_joins)
-            and parse_sets(models, :load, options.loads) returns loads
-            and parse_sets(models, :constraint, options.constraints) returns constraints
+            and pairings.parse_sets(models, :load, options.loads) returns loads
+            and pairings.parse_sets(models, :constraint, options.constraints) returns constraints
             and pairs == loads + constraints
         })
         and identical(tolerance, widest_gap(options.tolerance))
         and (any storage.read_decks(_) returned read { identical(read, models) })
-        and any parse_mates(_, texts) returned parsed {
+        and any pairings.parse_mates(_, texts) returned parsed {
           texts == options.mates and parsed == declared
         }
     }
@@ -110,9 +85,9 @@ fn run(options: Options) {
     fail Failure { cause: :unreadable, message: "{e.unquoted()}" }
   }
 
-  declared = parse_mates(models, options.mates)
-  pairs =
-    parse_sets(models, :load, options.loads) + parse_sets(models, :constraint, options.constraints)
+  declared = pairings.parse_mates(models, options.mates)
+  pairs = pairings.parse_sets(models, :load, options.loads)
+    + pairings.parse_sets(models, :constraint, options.constraints)
   joined = joining.join(models, declared, widest_gap(options.tolerance))
   set_joins = sets.join(models, pairs)
   gravity.check(models, set_joins)

@@ -125,13 +125,13 @@ pub fn find(models: [Deck], mate: Mate, tolerance: F64, edit survey: Survey) -> 
   survey.index(mate.right)
 
   // Going through a face once is quicker than making its tree, which pays off for later mates.
-  should_narrow = was_left_mated and survey.ends[mate.left].size > survey.ends[mate.right].size
-  if should_narrow { survey.index(mate.left) }
+  should_search_left = was_left_mated and survey.ends[mate.left].size > survey.ends[mate.right].size
+  if should_search_left { survey.index(mate.left) }
 
   left = survey.ends[mate.left]
   right = survey.ends[mate.right]
-  candidates: List<Size> = if should_narrow {
-    narrow(left, survey.trees[mate.left], right, tolerance)
+  candidates: List<Size> = if should_search_left {
+    find_candidates(left, survey.trees[mate.left], right, tolerance)
   } else {
     List.filled_by(left.size, at => at)
   }
@@ -140,7 +140,7 @@ pub fn find(models: [Deck], mate: Mate, tolerance: F64, edit survey: Survey) -> 
 }
 
 // Returns the indexes of the left face's points that may have a partner, in order.
-fn narrow(left: [End], tree: Tree, right: [End], tolerance: F64) -> List<Size> {
+fn find_candidates(left: [End], tree: Tree, right: [End], tolerance: F64) -> List<Size> {
   proved require is_tree_of(tree, left) and are_finite(left) and are_finite(right)
   claim has_all_near(result, left, right, tolerance)
 

@@ -3,12 +3,34 @@
 import ./cards
 import ./chains { Pair }
 import ./decks { Deck }
+import ./failures { bad_arguments }
 import ./ids { Item, Kind }
 import ./seams { Mate, Side }
 
-pub data BadOption { message: Text }
+data BadOption { message: Text }
 
-pub spec fn names(text: [u8], mate: Mate, models: [Deck]) -> Bool {
+pub fn parse_mates(models: [Deck], texts: [Text]) -> List<Mate> {
+  claim if succeeds {
+    result.size == texts.size and every at, mate in result { names_mate(texts[at], mate, models) }
+  }
+
+  texts.map(text => parse_mate(models, text) catch BadOption(bad) {
+    fail bad_arguments("--mate {text}: {bad.message}")
+  })
+}
+
+pub fn parse_sets(models: [Deck], kind: Kind, texts: [Text]) -> List<Pair> {
+  claim if succeeds {
+    result.size == texts.size
+      and every at, pair in result { names_sets(texts[at], kind, pair, models) }
+  }
+
+  texts.map(text => parse_set_pair(models, kind, text) catch BadOption(bad) {
+    fail bad_arguments("--{kind.name} {text}: {bad.message}")
+  })
+}
+
+spec fn names_mate(text: [u8], mate: Mate, models: [Deck]) -> Bool {
   text.cut('=') is (left, some(right))
     and names_side(left, mate.left, models)
     and names_side(right, mate.right, models)
@@ -20,8 +42,8 @@ spec fn names_side(text: [u8], side: Side, models: [Deck]) -> Bool {
     and text == deck.name + ":" + side.face
 }
 
-pub fn parse(models: [Deck], text: Str) -> Mate {
-  claim if succeeds { names(text, result, models) }
+fn parse_mate(models: [Deck], text: Str) -> Mate {
+  claim if succeeds { names_mate(text, result, models) }
 
   (left, some(right)) = text.cut('=') else fail malformed("FACE")
   mate = Mate { left: parse_side(models, left), right: parse_side(models, right) }
@@ -63,7 +85,7 @@ fn find_deck(models: [Deck], name: Str) -> Size {
   }
 }
 
-pub spec fn names_sets(text: [u8], kind: Kind, pair: Pair, models: [Deck]) -> Bool {
+spec fn names_sets(text: [u8], kind: Kind, pair: Pair, models: [Deck]) -> Bool {
   text.cut('=') is (left, some(right))
     and names_set(left, kind, pair.left, models)
     and names_set(right, kind, pair.right, models)
@@ -77,7 +99,7 @@ spec fn names_set(text: [u8], kind: Kind, set: Item, models: [Deck]) -> Bool {
     and parsed_int(number) == set.id.number
 }
 
-pub fn parse_sets(models: [Deck], kind: Kind, text: Str) -> Pair {
+fn parse_set_pair(models: [Deck], kind: Kind, text: Str) -> Pair {
   claim if succeeds { names_sets(text, kind, result, models) }
 
   (left, some(right)) = text.cut('=') else fail malformed("SET")
