@@ -3,56 +3,62 @@ import ./cards { Card, Field }
 import ./decks { Deck }
 import ./gravity
 import ./ids { Id, Item }
+import ./joins { Joins, PointJoins, SetJoins }
 import ./numbering
 
 pub type Assembly {
   pub readonly decks: List<Deck>,
-  // Each point or set that was joined to an earlier deck's, with the one that stands for it.
-  pub readonly joins: Map<Item, Item>,
+  pub readonly point_joins: PointJoins,
+  pub readonly set_joins: SetJoins,
   numbers: Map<Item, Id>,
   // The sets whose GRAV cards are left out.
   repeated_gravity: Set<Item>,
 }
   claim numbering.is_one_to_one(@numbers)
   claim numbering.changes_only_collisions(@numbers)
-  claim are_sound(@joins, @decks)
+  claim are_sound(@point_joins, @decks) and are_sound(@set_joins, @decks)
+  claim are_of_their_kinds(@point_joins, @set_joins)
   claim every set: Item {
-    @repeated_gravity.has(set) == gravity.is_repeat(@decks, @joins, set)
+    @repeated_gravity.has(set) == gravity.is_repeat(@decks, @set_joins, set)
   }
   // Every identifier of every deck has a number, which is of its own kind.
   claim every item: Item {
-    if decks.is_defined(@decks, item) { @numbers.has(@joins.get(item) else item) }
+    if decks.is_defined(@decks, item) { @numbers.has(@becomes(item)) }
   }
   claim every item, id in @numbers {
-    decks.is_defined(@decks, item) and id.kind == item.id.kind and not @joins.has(item)
+    decks.is_defined(@decks, item)
+      and id.kind == item.id.kind
+      and not @point_joins.survivors.has(item)
+      and not @set_joins.survivors.has(item)
   }
 
 // Joins are between the decks' own points or sets, and one that stands for another isn't joined in
 // its turn.
-pub spec fn are_sound(joins: Map<Item, Item>, models: [Deck]) -> Bool {
-  every dropped, kept in joins {
+pub spec fn are_sound<Of>(joins: Joins<Of>, models: [Deck]) -> Bool {
+  every dropped, kept in joins.survivors {
     decks.is_defined(models, dropped)
       and decks.is_defined(models, kept)
       and dropped.id.kind is :point | :load | :constraint
       and kept.id.kind == dropped.id.kind
-      and not joins.has(kept)
+      and not joins.survivors.has(kept)
   }
+}
+
+spec fn are_of_their_kinds(point_joins: PointJoins, set_joins: SetJoins) -> Bool {
+  (every point, _ in point_joins.survivors { point.id.kind is :point })
+    and every set, _ in set_joins.survivors { set.id.kind.is_set }
 }
 
 pub fn Assembly.new(
   take models: List<Deck>,
-  take point_joins: Map<Item, Item>,
-  set_joins: Map<Item, Item> = Map(),
+  take point_joins: PointJoins = PointJoins {},
+  take set_joins: SetJoins = SetJoins {},
 ) -> Assembly {
   proved require are_sound(point_joins, models) and are_sound(set_joins, models)
-  proved require every point, _ in point_joins { point.id.kind is :point }
-  proved require every set, _ in set_joins { set.id.kind.is_set }
+  proved require are_of_their_kinds(point_joins, set_joins)
   claim if succeeds {
-    result.has_joins(old point_joins, set_joins) and identical(result.decks, old models)
+    result.has_joins(old point_joins, old set_joins) and identical(result.decks, old models)
   }
-
-  var joins = point_joins
-  for set, kept in set_joins { joins[set] = kept }
 
   var items = List<Item>()
   for index, deck in models {
@@ -74,21 +80,28 @@ pub fn Assembly.new(
     }
   }
 
-  numbers = numbering.assign(items, joins)
-  repeated_gravity = Set.of(gravity.find_repeats(models, joins).keys())
-  Assembly { decks: models, joins, numbers, repeated_gravity }
+  dropped = Set.of(point_joins.survivors.keys() + set_joins.survivors.keys())
+  numbers = numbering.assign(items, dropped)
+  repeated_gravity = Set.of(gravity.find_repeats(models, set_joins).keys())
+  Assembly { decks: models, point_joins, set_joins, numbers, repeated_gravity }
 }
 
-pub spec fn Assembly.has_joins(self, points: Map<Item, Item>, sets: Map<Item, Item>) -> Bool {
-  every item: Item {
-    @joins.get(item) == if item.id.kind.is_set { sets.get(item) } else { points.get(item) }
-  }
+pub spec fn Assembly.has_joins(self, point_joins: PointJoins, set_joins: SetJoins) -> Bool {
+  @point_joins == point_joins and @set_joins == set_joins
 }
 
-// Returns what stands for `item` in the joined deck, which is itself unless it was joined.
-fn Assembly.survivor(self, item: Item) -> Item { @joins.get(item) else item }
+// Returns what stands for `item` in the joined deck, which is itself unless it gave way.
+pub fn Assembly.survivor(self, item: Item) -> Item {
+  claim result == @becomes(item)
 
-pub spec fn Assembly.number_of(self, item: Item) -> Id? { @numbers.get(@joins.get(item) else item) }
+  if item.id.kind.is_set { @set_joins.survivor(item) } else { @point_joins.survivor(item) }
+}
+
+pub spec fn Assembly.becomes(self, item: Item) -> Item {
+  @set_joins.becomes(@point_joins.becomes(item))
+}
+
+pub spec fn Assembly.number_of(self, item: Item) -> Id? { @numbers.get(@becomes(item)) }
 
 pub fn Assembly.new_id(self, item: Item) -> Id {
   // The program never asks for a number that isn't there.
@@ -103,7 +116,7 @@ pub fn Assembly.new_id(self, item: Item) -> Id {
 pub proof fn numbers_tell_things_apart(assembly: Assembly, a: Item, b: Item) {
   require decks.is_defined(assembly.decks, a), decks.is_defined(assembly.decks, b)
 
-  claim (assembly.new_id(a) == assembly.new_id(b)) == (assembly.survivor(a) == assembly.survivor(b))
+  claim (assembly.new_id(a) == assembly.new_id(b)) == (assembly.becomes(a) == assembly.becomes(b))
 }
 
 // Returns a card of the deck at `deck` as it's to be written, or none if it's left out.
@@ -113,9 +126,9 @@ pub fn Assembly.renumber(self, deck: Size, card: Card) -> Card? {
   // All that's left out is a joined point, and a GRAV whose set has one from an earlier deck.
   claim (result is none)
     == if card.card_type is :grav {
-      gravity.is_repeat(@decks, @joins, Item { deck, id: card.id })
+      gravity.is_repeat(@decks, @set_joins, Item { deck, id: card.id })
     } else {
-      card.id.kind is :point and @joins.has(Item { deck, id: card.id })
+      card.id.kind is :point and @point_joins.survivors.has(Item { deck, id: card.id })
     }
 
   // A reference gets the number that its target's own card gets, and values don't change.
@@ -135,7 +148,7 @@ pub fn Assembly.renumber(self, deck: Size, card: Card) -> Card? {
   is_left_out = if card.card_type is :grav {
     @repeated_gravity.has(own)
   } else {
-    card.id.kind is :point and @joins.has(own)
+    card.id.kind is :point and @point_joins.survivors.has(own)
   }
 
   if is_left_out { return none }

@@ -1,28 +1,31 @@
 // Turns pairs of things into single things. Where three decks meet, pairs form a chain, and the
 // thing of the earliest deck stands for all of it.
 import ./ids { Item }
+import ./joins { Joins }
 
 pub data Pair { left: Item, right: Item }
 
 // Two things of one deck that a chain would make one.
 pub data Collapsed { a: Item, b: Item }
 
-// Returns each thing that gives way, with the one that takes its place. `check` may refuse the two.
-pub fn merge<E>(pairs: [Pair], check: fn(Item, Item) fails E) -> Map<Item, Item> {
+// `check` gets each thing that gives way with the one that takes its place, and may refuse the two.
+pub fn merge<Of, E>(pairs: [Pair], check: fn(Item, Item) fails E) -> Joins<Of> {
   claim if succeeds {
-    every dropped, kept in result { is_paired(pairs, dropped) and is_paired(pairs, kept) }
+    every dropped, kept in result.survivors { is_paired(pairs, dropped) and is_paired(pairs, kept) }
   }
 
   claim if succeeds {
-    every dropped, kept in result { kept.deck < dropped.deck and not result.has(kept) }
+    every dropped, kept in result.survivors {
+      kept.deck < dropped.deck and not result.survivors.has(kept)
+    }
   }
 
   claim if succeeds { joins_each(result, pairs) }
-  claim if succeeds { follows_pairs(result, pairs) }
+  claim if succeeds { follows_pairs(result.survivors, pairs) }
   claim if succeeds { keeps_decks_apart(result) }
-  claim if succeeds and are_alike(pairs) { keeps_kinds(result) }
+  claim if succeeds and are_alike(pairs) { keeps_kinds(result.survivors) }
   claim if succeeds {
-    every dropped, kept in result { check(dropped, kept) succeeds }
+    every dropped, kept in result.survivors { check(dropped, kept) succeeds }
   }
 
   var parents = Map<Item, Item>()
@@ -56,15 +59,15 @@ pub fn merge<E>(pairs: [Pair], check: fn(Item, Item) fails E) -> Map<Item, Item>
   }
 
   // `members` has the thing that each deck has given up to each kept one.
-  var joins = Map<Item, Item>(), members = Map<(Item, Size), Item>()
+  var survivors = Map<Item, Item>(), members = Map<(Item, Size), Item>()
   for at, dropped in parents.keys() {
-    invariant every done in parents.keys()[..at] { joins.has(done) }
-    invariant every child, kept in joins { kept == root_of(parents, child) }
-    invariant every child, kept in joins { members.get((kept, child.deck)) == child }
-    invariant follows_pairs(joins, pairs)
-    invariant if are_alike(pairs) { keeps_kinds(joins) }
-    invariant every child, kept in joins { check(child, kept) succeeds }
-    invariant every child, kept in joins {
+    invariant every done in parents.keys()[..at] { survivors.has(done) }
+    invariant every child, kept in survivors { kept == root_of(parents, child) }
+    invariant every child, kept in survivors { members.get((kept, child.deck)) == child }
+    invariant follows_pairs(survivors, pairs)
+    invariant if are_alike(pairs) { keeps_kinds(survivors) }
+    invariant every child, kept in survivors { check(child, kept) succeeds }
+    invariant every child, kept in survivors {
       parents.has(child)
         and not parents.has(kept)
         and kept.deck < child.deck
@@ -76,14 +79,11 @@ pub fn merge<E>(pairs: [Pair], check: fn(Item, Item) fails E) -> Map<Item, Item>
 
     check(dropped, kept)
     members[(kept, dropped.deck)] = dropped
-    joins[dropped] = kept
+    survivors[dropped] = kept
   }
 
-  joins
+  Joins { survivors }
 }
-
-// Returns all that's joined, whether it gives way or stands for others.
-pub fn all_joined(joins: Map<Item, Item>) -> Set<Item> { Set.of(joins.keys() + joins.values()) }
 
 spec fn leads_to_earlier_decks(parents: Map<Item, Item>) -> Bool {
   every child, parent in parents { parent.deck < child.deck }
@@ -133,16 +133,14 @@ fn root(parents: Map<Item, Item>, item: Item) -> Item {
   current
 }
 
-pub spec fn joins_each(joins: Map<Item, Item>, pairs: [Pair]) -> Bool {
-  every pair in pairs {
-    (joins.get(pair.left) else pair.left) == (joins.get(pair.right) else pair.right)
-  }
+pub spec fn joins_each<Of>(joins: Joins<Of>, pairs: [Pair]) -> Bool {
+  every pair in pairs { joins.makes_one(pair.left, pair.right) }
 }
 
 // If no pair leads out of a group of things, then no join does.
-pub spec fn follows_pairs(joins: Map<Item, Item>, pairs: [Pair]) -> Bool {
+pub spec fn follows_pairs(survivors: Map<Item, Item>, pairs: [Pair]) -> Bool {
   every group: Set<Item> {
-    if is_closed(group, pairs) { stays_in(group, joins) }
+    if is_closed(group, pairs) { stays_in(group, survivors) }
   }
 }
 
@@ -150,14 +148,14 @@ spec fn is_closed(group: Set<Item>, pairs: [Pair]) -> Bool {
   every pair in pairs { group.has(pair.left) == group.has(pair.right) }
 }
 
-spec fn stays_in(group: Set<Item>, joins: Map<Item, Item>) -> Bool {
-  every dropped, kept in joins { group.has(dropped) == group.has(kept) }
+spec fn stays_in(group: Set<Item>, survivors: Map<Item, Item>) -> Bool {
+  every dropped, kept in survivors { group.has(dropped) == group.has(kept) }
 }
 
-pub spec fn keeps_decks_apart(joins: Map<Item, Item>) -> Bool {
-  every a, a_kept in joins {
+pub spec fn keeps_decks_apart<Of>(joins: Joins<Of>) -> Bool {
+  every a, a_kept in joins.survivors {
     a.deck != a_kept.deck
-      and every b, b_kept in joins { a == b or a.deck != b.deck or a_kept != b_kept }
+      and every b, b_kept in joins.survivors { a == b or a.deck != b.deck or a_kept != b_kept }
   }
 }
 
@@ -169,6 +167,6 @@ spec fn are_alike(pairs: [Pair]) -> Bool {
   every pair in pairs { pair.left.id.kind == pair.right.id.kind }
 }
 
-spec fn keeps_kinds(joins: Map<Item, Item>) -> Bool {
-  every dropped, kept in joins { dropped.id.kind == kept.id.kind }
+spec fn keeps_kinds(survivors: Map<Item, Item>) -> Bool {
+  every dropped, kept in survivors { dropped.id.kind == kept.id.kind }
 }

@@ -47,5 +47,5 @@ test "a damaged deck is refused, or else joined into a sound one" (
 
   joined = joining.join(models, mates, 1e-4) catch Refusal(_) { return }
   read_back = decks.parse("joined", output.joined_deck(Assembly.new(models, joined.joins)))
-  expect read_back.cards.size == models.sum(deck => deck.cards.size) - joined.joins.size
+  expect read_back.cards.size == models.sum(deck => deck.cards.size) - joined.joins.survivors.size
 }

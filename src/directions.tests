@@ -90,7 +90,7 @@ test "a chain of points is joined unless that would turn a direction over a degr
 
     models = spots.map(spot => spot.deck(is_sphere))
     if do_agree {
-      expect joining.join(models, chain, 5.0).joins.size == 2
+      expect joining.join(models, chain, 5.0).joins.survivors.size == 2
     } else {
       expect joining.join(models, chain, 5.0) fails Refusal(refusal)
         and refusal.message.contains("CD")
@@ -145,7 +145,7 @@ test "a card's point is joined unless that would turn the card over a degree" (s
     })
 
     if do_agree {
-      expect joining.join(models, chain, 5.0).joins.size == 2
+      expect joining.join(models, chain, 5.0).joins.survivors.size == 2
     } else {
       expect joining.join(models, chain, 5.0) fails Refusal(refusal)
         and refusal.message.starts_with("{card.cut(',').0} 7 of team: ")

@@ -8,6 +8,7 @@ import ./decks { Deck }
 import ./frames { Frame }
 import ./geometry { Vector }
 import ./ids { Id, Item }
+import ./joins { SetJoins }
 import ./places
 import ./reading { Problem }
 import ./refusals { Refusal }
@@ -16,23 +17,27 @@ import ./refusals { Refusal }
 const max_difference = 0.0001
 
 // Returns each set whose GRAV cards are left out, with the set whose cards stand for them.
-pub fn find_repeats(models: [Deck], joins: Map<Item, Item>) -> Map<Item, Item> {
-  claim every set: Item { result.has(set) == is_repeat(models, joins, set) }
-  claim every set, kept in result { precedes(models, joins, kept, set) and not result.has(kept) }
+pub fn find_repeats(models: [Deck], set_joins: SetJoins) -> Map<Item, Item> {
+  claim every set: Item { result.has(set) == is_repeat(models, set_joins, set) }
+  claim every set, kept in result {
+    precedes(models, set_joins, kept, set) and not result.has(kept)
+  }
 
-  sources = find_sources(models, joins)
+  sources = find_sources(models, set_joins)
   var repeats = Map<Item, Item>()
   sets = sets_with_gravity(models)
   for at, set in sets {
     invariant every done, kept in repeats {
       has_gravity(models, done)
-        and precedes(models, joins, kept, done)
-        and not is_repeat(models, joins, kept)
+        and precedes(models, set_joins, kept, done)
+        and not is_repeat(models, set_joins, kept)
     }
 
-    invariant every done in sets[..at] { repeats.has(done) or not is_repeat(models, joins, done) }
+    invariant every done in sets[..at] {
+      repeats.has(done) or not is_repeat(models, set_joins, done)
+    }
 
-    source = sources[joins.get(set) else set]
+    source = sources[set_joins.survivor(set)]
     if source.deck < set.deck { repeats[set] = source }
   }
 
@@ -40,21 +45,21 @@ pub fn find_repeats(models: [Deck], joins: Map<Item, Item>) -> Map<Item, Item> {
 }
 
 // Returns each set of the joined deck that has gravity, with the part that it gets it from.
-fn find_sources(models: [Deck], joins: Map<Item, Item>) -> Map<Item, Item> {
-  claim are_sources(result, models, joins)
+fn find_sources(models: [Deck], set_joins: SetJoins) -> Map<Item, Item> {
+  claim are_sources(result, models, set_joins)
 
   var sources = Map<Item, Item>()
   sets = sets_with_gravity(models)
   for at, set in sets {
     invariant every kept, source in sources {
-      sets[..at].has(source) and (joins.get(source) else source) == kept
+      sets[..at].has(source) and set_joins.becomes(source) == kept
     }
 
     invariant every done in sets[..at] {
-      sources.get(joins.get(done) else done) is some(source) and source.deck <= done.deck
+      sources.get(set_joins.becomes(done)) is some(source) and source.deck <= done.deck
     }
 
-    _ = sources.get_or_insert(joins.get(set) else set, set)
+    _ = sources.get_or_insert(set_joins.survivor(set), set)
   }
 
   sources
@@ -79,14 +84,14 @@ fn sets_with_gravity(models: [Deck]) -> List<Item> {
   found
 }
 
-pub fn check(models: [Deck], joins: Map<Item, Item>) {
-  proved require chains.keeps_decks_apart(joins)
-  claim succeeds == (repeats_agree(models, joins) and no_load_gains_more(models, joins))
+pub fn check(models: [Deck], set_joins: SetJoins) {
+  proved require chains.keeps_decks_apart(set_joins)
+  claim succeeds == (repeats_agree(models, set_joins) and no_load_gains_more(models, set_joins))
 
-  if joins.is_empty() { return }
+  if set_joins.is_empty() { return }
 
-  for set, kept in find_repeats(models, joins) { check_agrees(models, set, kept) }
-  check_loads(models, joins)
+  for set, kept in find_repeats(models, set_joins) { check_agrees(models, set, kept) }
+  check_loads(models, set_joins)
 }
 
 fn check_agrees(models: [Deck], set: Item, kept: Item) {
@@ -133,14 +138,14 @@ fn show(vector: Vector) -> Text {
   "({[vector.x, vector.y, vector.z].map(part => printf.format_double(part, 'g', 7)).join(", ")})"
 }
 
-fn check_loads(models: [Deck], joins: Map<Item, Item>) {
-  claim succeeds == no_load_gains_more(models, joins)
+fn check_loads(models: [Deck], set_joins: SetJoins) {
+  claim succeeds == no_load_gains_more(models, set_joins)
 
   own = Set.of(sets_with_gravity(models))
-  sources = find_sources(models, joins)
+  sources = find_sources(models, set_joins)
   for deck, model in models {
     for card in model.cards {
-      if card.card_type is :load { check_load(models, joins, own, sources, deck, card) }
+      if card.card_type is :load { check_load(models, set_joins, own, sources, deck, card) }
     }
   }
 }
@@ -148,22 +153,22 @@ fn check_loads(models: [Deck], joins: Map<Item, Item>) {
 // `own` has the sets that had gravity before they were joined.
 fn check_load(
   models: [Deck],
-  joins: Map<Item, Item>,
+  set_joins: SetJoins,
   own: Set<Item>,
   sources: Map<Item, Item>,
   deck: Size,
   card: Card,
 ) {
-  proved require card.card_type is :load and are_sources(sources, models, joins)
+  proved require card.card_type is :load and are_sources(sources, models, set_joins)
   proved require every set: Item { own.has(set) == has_gravity(models, set) }
-  claim fails == gains_more(models, joins, deck, card)
+  claim fails == gains_more(models, set_joins, deck, card)
 
   members = card.references()
   if not members.any(id => own.has(Item { deck, id })) { return }
 
   for id in members {
     member = Item { deck, id }
-    if not own.has(member) and sources.get(joins.get(member) else member) is some(source) {
+    if not own.has(member) and sources.get(set_joins.survivor(member)) is some(source) {
       load = models[deck].label_card(card)
       reason = "{load} already reaches a GRAV, and would gain another"
       fail refusals.cannot_join(models, member, source, reason)
@@ -173,28 +178,29 @@ fn check_load(
 
 // Returns the LOADs that had no GRAV, and gain gravity through two or more members. That's right
 // for accelerations along different axes, so it's only warned of.
-pub fn find_loads_gaining_several(models: [Deck], joins: Map<Item, Item>) -> List<Item> {
-  claim every load: Item { result.has(load) == is_gainer(models, joins, load) }
+pub fn find_loads_gaining_several(models: [Deck], set_joins: SetJoins) -> List<Item> {
+  claim every load: Item { result.has(load) == is_gainer(models, set_joins, load) }
 
-  if joins.is_empty() { return [] }
+  if set_joins.is_empty() { return [] }
 
   own = Set.of(sets_with_gravity(models))
-  sources = find_sources(models, joins)
+  sources = find_sources(models, set_joins)
   var loads = List<Item>()
   for deck, model in models {
     invariant every load: Item {
-      loads.has(load) == (load.deck < deck and is_gainer(models, joins, load))
+      loads.has(load) == (load.deck < deck and is_gainer(models, set_joins, load))
     }
 
     spec earlier = loads
     for at, card in model.cards {
       invariant earlier.is_prefix_of(loads)
-      invariant every load in loads { load.deck <= deck and is_gainer(models, joins, load) }
+      invariant every load in loads { load.deck <= deck and is_gainer(models, set_joins, load) }
       invariant every done in model.cards[..at] {
-        if gains_several(models, joins, deck, done) { loads.has(Item { deck, id: done.id }) }
+        if gains_several(models, set_joins, deck, done) { loads.has(Item { deck, id: done.id }) }
       }
 
-      if card.card_type is :load and is_gaining_several(models, joins, own, sources, deck, card) {
+      if card.card_type is :load
+          and is_gaining_several(models, set_joins, own, sources, deck, card) {
         loads.push(Item { deck, id: card.id })
       }
     }
@@ -205,15 +211,15 @@ pub fn find_loads_gaining_several(models: [Deck], joins: Map<Item, Item>) -> Lis
 
 fn is_gaining_several(
   models: [Deck],
-  joins: Map<Item, Item>,
+  set_joins: SetJoins,
   own: Set<Item>,
   sources: Map<Item, Item>,
   deck: Size,
   card: Card,
 ) -> Bool {
-  proved require card.card_type is :load and are_sources(sources, models, joins)
+  proved require card.card_type is :load and are_sources(sources, models, set_joins)
   proved require every set: Item { own.has(set) == has_gravity(models, set) }
-  claim result == gains_several(models, joins, deck, card)
+  claim result == gains_several(models, set_joins, deck, card)
 
   members = card.references().map(id => Item { deck, id })
   prove every id: Id {
@@ -222,9 +228,9 @@ fn is_gaining_several(
 
   if members.any(member => own.has(member)) { return false }
 
-  gaining = members.filter(member => sources.has(joins.get(member) else member))
+  gaining = members.filter(member => sources.has(set_joins.survivor(member)))
   prove every set: Item {
-    gaining.has(set) == (members.has(set) and meets_gravity(models, joins, set))
+    gaining.has(set) == (members.has(set) and meets_gravity(models, set_joins, set))
   }
 
   prove every set in gaining {
@@ -245,34 +251,32 @@ spec fn is_in_deck_order(sets: [Item]) -> Bool {
   }
 }
 
-spec fn are_sources(sources: Map<Item, Item>, models: [Deck], joins: Map<Item, Item>) -> Bool {
+spec fn are_sources(sources: Map<Item, Item>, models: [Deck], set_joins: SetJoins) -> Bool {
   (every kept, source in sources {
-    has_gravity(models, source) and (joins.get(source) else source) == kept
+    has_gravity(models, source) and set_joins.becomes(source) == kept
   })
     and every set: Item {
       if has_gravity(models, set) {
-        sources.get(joins.get(set) else set) is some(source) and source.deck <= set.deck
+        sources.get(set_joins.becomes(set)) is some(source) and source.deck <= set.deck
       }
     }
 }
 
 // `earlier` has gravity, is from a deck before that of `set`, and becomes one set with it.
-spec fn precedes(models: [Deck], joins: Map<Item, Item>, earlier: Item, set: Item) -> Bool {
-  has_gravity(models, earlier)
-    and earlier.deck < set.deck
-    and (joins.get(earlier) else earlier) == (joins.get(set) else set)
+spec fn precedes(models: [Deck], set_joins: SetJoins, earlier: Item, set: Item) -> Bool {
+  has_gravity(models, earlier) and earlier.deck < set.deck and set_joins.makes_one(earlier, set)
 }
 
-pub spec fn is_repeat(models: [Deck], joins: Map<Item, Item>, set: Item) -> Bool {
-  has_gravity(models, set) and any earlier: Item { precedes(models, joins, earlier, set) }
+pub spec fn is_repeat(models: [Deck], set_joins: SetJoins, set: Item) -> Bool {
+  has_gravity(models, set) and any earlier: Item { precedes(models, set_joins, earlier, set) }
 }
 
 // Each gravity that's left out is as good as the one that's written in its place.
-pub spec fn repeats_agree(models: [Deck], joins: Map<Item, Item>) -> Bool {
+pub spec fn repeats_agree(models: [Deck], set_joins: SetJoins) -> Bool {
   every set: Item, kept: Item {
     if has_gravity(models, set)
-        and precedes(models, joins, kept, set)
-        and not is_repeat(models, joins, kept) {
+        and precedes(models, set_joins, kept, set)
+        and not is_repeat(models, set_joins, kept) {
       agrees(models, set, kept)
     }
   }
@@ -284,14 +288,14 @@ spec fn agrees(models: [Deck], set: Item, kept: Item) -> Bool {
     and geometry.magnitude(found - wanted) <= 0.0001 * geometry.magnitude(wanted)
 }
 
-pub spec fn no_load_gains_more(models: [Deck], joins: Map<Item, Item>) -> Bool {
+pub spec fn no_load_gains_more(models: [Deck], set_joins: SetJoins) -> Bool {
   every deck, model in models {
-    every card in model.cards { not gains_more(models, joins, deck, card) }
+    every card in model.cards { not gains_more(models, set_joins, deck, card) }
   }
 }
 
 // One of a LOAD's members has gravity, and one that has none becomes one set with a set that has.
-spec fn gains_more(models: [Deck], joins: Map<Item, Item>, deck: Size, card: Card) -> Bool {
+spec fn gains_more(models: [Deck], set_joins: SetJoins, deck: Size, card: Card) -> Bool {
   card.card_type is :load and any had: Id, bare: Id, source: Item {
     member = Item { deck, id: bare }
     card.fields.has(Field.reference(had))
@@ -299,18 +303,18 @@ spec fn gains_more(models: [Deck], joins: Map<Item, Item>, deck: Size, card: Car
       and has_gravity(models, Item { deck, id: had })
       and not has_gravity(models, member)
       and has_gravity(models, source)
-      and (joins.get(source) else source) == (joins.get(member) else member)
+      and set_joins.makes_one(source, member)
   }
 }
 
-spec fn is_gainer(models: [Deck], joins: Map<Item, Item>, load: Item) -> Bool {
+spec fn is_gainer(models: [Deck], set_joins: SetJoins, load: Item) -> Bool {
   load.deck < models.size and any card in models[load.deck].cards {
-    card.id == load.id and gains_several(models, joins, load.deck, card)
+    card.id == load.id and gains_several(models, set_joins, load.deck, card)
   }
 }
 
 // None of a LOAD's members has gravity, and two of them each become one set with a set that has.
-spec fn gains_several(models: [Deck], joins: Map<Item, Item>, deck: Size, card: Card) -> Bool {
+spec fn gains_several(models: [Deck], set_joins: SetJoins, deck: Size, card: Card) -> Bool {
   card.card_type is :load
     and (every id: Id {
       not (card.fields.has(Field.reference(id)) and has_gravity(models, Item { deck, id }))
@@ -319,13 +323,13 @@ spec fn gains_several(models: [Deck], joins: Map<Item, Item>, deck: Size, card: 
       a != b
         and card.fields.has(Field.reference(a))
         and card.fields.has(Field.reference(b))
-        and meets_gravity(models, joins, Item { deck, id: a })
-        and meets_gravity(models, joins, Item { deck, id: b })
+        and meets_gravity(models, set_joins, Item { deck, id: a })
+        and meets_gravity(models, set_joins, Item { deck, id: b })
     }
 }
 
-spec fn meets_gravity(models: [Deck], joins: Map<Item, Item>, set: Item) -> Bool {
+spec fn meets_gravity(models: [Deck], set_joins: SetJoins, set: Item) -> Bool {
   any source: Item {
-    has_gravity(models, source) and (joins.get(source) else source) == (joins.get(set) else set)
+    has_gravity(models, source) and set_joins.makes_one(source, set)
   }
 }

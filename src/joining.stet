@@ -7,28 +7,27 @@ import ./decks { Deck }
 import ./geometry
 import ./grids { Point }
 import ./ids { Item }
+import ./joins { PointJoins }
 import ./moves
 import ./refusals { Refusal }
 import ./rigid
 import ./seams { End, Link, Mate, Seam, Survey }
 
-pub data Joining {
-  // Each point that's left out, with the point that takes its place.
-  joins: Map<Item, Item>,
-  seams: List<Seam>,
-}
+pub data Joining { joins: PointJoins, seams: List<Seam> }
 
 pub fn join(models: [Deck], mates: [Mate], tolerance: F64) -> Joining {
   // Points are joined only on declared mating faces.
   claim if succeeds {
-    every dropped, kept in result.joins {
+    every dropped, kept in result.joins.survivors {
       is_mated(models, mates, dropped) and is_mated(models, mates, kept)
     }
   }
 
   // The point that takes another's place is from an earlier deck, and is still there.
   claim if succeeds {
-    every dropped, kept in result.joins { kept.deck < dropped.deck and not result.joins.has(kept) }
+    every dropped, kept in result.joins.survivors {
+      kept.deck < dropped.deck and not result.joins.survivors.has(kept)
+    }
   }
 
   // Each mate has a seam, which links just the coincident points of its own two faces.
@@ -41,7 +40,7 @@ pub fn join(models: [Deck], mates: [Mate], tolerance: F64) -> Joining {
 
   // Two points only become one if a chain of links leads from one to the other.
   claim if succeeds {
-    chains.follows_pairs(result.joins, pairs_of(all_links(result.seams)))
+    chains.follows_pairs(result.joins.survivors, pairs_of(all_links(result.seams)))
   }
 
   // However long that chain is, no point moves farther than the tolerance, or changes its meaning.
@@ -75,23 +74,25 @@ pub fn join(models: [Deck], mates: [Mate], tolerance: F64) -> Joining {
     found.push(seam)
   }
 
-  joins = merge(models, links, tolerance)
-  rigid.check_compatible(models, joins)
-  moves.check(models, joins, links)
-  Joining { joins, seams: found }
+  point_joins = merge(models, links, tolerance)
+  rigid.check_compatible(models, point_joins)
+  moves.check(models, point_joins, links)
+  Joining { joins: point_joins, seams: found }
 }
 
-fn merge(models: [Deck], links: [Link], tolerance: F64) -> Map<Item, Item> {
+fn merge(models: [Deck], links: [Link], tolerance: F64) -> PointJoins {
   claim if succeeds {
-    every dropped, kept in result { is_linked(links, dropped) and is_linked(links, kept) }
+    every dropped, kept in result.survivors { is_linked(links, dropped) and is_linked(links, kept) }
   }
 
   claim if succeeds {
-    every dropped, kept in result { kept.deck < dropped.deck and not result.has(kept) }
+    every dropped, kept in result.survivors {
+      kept.deck < dropped.deck and not result.survivors.has(kept)
+    }
   }
 
   claim if succeeds { chains.joins_each(result, pairs_of(links)) }
-  claim if succeeds { chains.follows_pairs(result, pairs_of(links)) }
+  claim if succeeds { chains.follows_pairs(result.survivors, pairs_of(links)) }
   claim if succeeds { are_replaceable(result, links, tolerance) }
   claim if succeeds { chains.keeps_decks_apart(result) }
 

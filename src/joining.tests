@@ -10,7 +10,7 @@ fn mate(left: Size, right: Size, left_face: Str = "one", right_face: Str = "one"
 }
 
 fn joined(models: [Deck], mates: [Mate]) -> List<Text> {
-  join(models, mates, 0.25).joins
+  join(models, mates, 0.25).joins.survivors
     .map((dropped, kept) => {
       "{models[dropped.deck].name}{dropped.id.number}>{models[kept.deck].name}{kept.id.number}"
     })

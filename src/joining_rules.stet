@@ -22,8 +22,8 @@ spec fn pairs_of(links: [Link]) -> [Pair] {
   links.map(link => Pair { left: link.left.item(), right: link.right.item() })
 }
 
-spec fn are_replaceable(joins: Map<Item, Item>, links: [Link], tolerance: F64) -> Bool {
-  every dropped, kept in joins {
+spec fn are_replaceable(point_joins: PointJoins, links: [Link], tolerance: F64) -> Bool {
+  every dropped, kept in point_joins.survivors {
     any a in all_ends(links) {
       any b in all_ends(links) {
         a.item() == dropped and b.item() == kept and is_replaceable(a.point, b.point, tolerance)

@@ -9,6 +9,7 @@ import ./frames { Frame }
 import ./geometry { Vector }
 import ./grids
 import ./ids { Id, Item }
+import ./joins { PointJoins }
 import ./places
 import ./reading { Problem }
 import ./refusals { Refusal }
@@ -20,8 +21,8 @@ data Move { from: Vector, to: Vector }
 // One deck's points that move.
 type Moves = Map<Id, Move>
 
-pub fn check(models: [Deck], joins: Map<Item, Item>, links: [Link]) {
-  for deck, moves in find(joins, links) {
+pub fn check(models: [Deck], point_joins: PointJoins, links: [Link]) {
+  for deck, moves in find(point_joins, links) {
     model = models[deck]
     var known = Map<Id, Frame>()
     for card in model.cards {
@@ -38,7 +39,7 @@ pub fn check(models: [Deck], joins: Map<Item, Item>, links: [Link]) {
 }
 
 // Returns the moves of each deck that has any. A point that's joined in its own place has none.
-fn find(joins: Map<Item, Item>, links: [Link]) -> Map<Size, Moves> {
+fn find(point_joins: PointJoins, links: [Link]) -> Map<Size, Moves> {
   var positions = Map<Item, Vector>()
   for link in links {
     positions[link.left.item()] = link.left.point.position
@@ -46,7 +47,7 @@ fn find(joins: Map<Item, Item>, links: [Link]) -> Map<Size, Moves> {
   }
 
   var found = Map<Size, Moves>()
-  for dropped, kept in joins {
+  for dropped, kept in point_joins.survivors {
     move = Move { from: positions[dropped], to: positions[kept] }
     if move.from != move.to { found.get_or_insert(dropped.deck, Map())[dropped.id] = move }
   }

@@ -3,16 +3,16 @@ import ./ids { Id, IdNumber, Item, Kind }
 
 pub data OutOfNumbers { kind: Kind }
 
-// Gives a number to each of the items that isn't a key of `joins`. The first to ask for a number
+// Gives a number to each of the items that isn't `dropped`. The first to ask for a number
 // keeps it, and later ones get numbers that no deck uses.
-pub fn assign(items: [Item], joins: Map<Item, Item>) -> Map<Item, Id> {
+pub fn assign(items: [Item], dropped: Set<Item>) -> Map<Item, Id> {
   // Everything that stays gets a number of its own kind, and nothing else does.
   claim if succeeds {
-    every item in items { joins.has(item) or result.has(item) }
+    every item in items { dropped.has(item) or result.has(item) }
   }
 
   claim if succeeds {
-    every item, id in result { id.kind == item.id.kind and not joins.has(item) }
+    every item, id in result { id.kind == item.id.kind and not dropped.has(item) }
   }
 
   // No two things get one number.
@@ -47,7 +47,7 @@ pub fn assign(items: [Item], joins: Map<Item, Item>) -> Map<Item, Id> {
 
     invariant changes_only_collisions(numbers)
 
-    if joins.has(item) or numbers.has(item) { continue }
+    if dropped.has(item) or numbers.has(item) { continue }
 
     var id = item.id
     if holders.has(id) {

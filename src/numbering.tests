@@ -1,7 +1,7 @@
 fn point(deck: Size, number: IdNumber) -> Item { Item { deck, id: Id { kind: :point, number } } }
 
-fn new_numbers(items: [Item], joins: Map<Item, Item> = Map()) -> List<Int> {
-  assign(items, joins).values().map(id => Int(id.number))
+fn new_numbers(items: [Item], dropped: Set<Item> = Set()) -> List<Int> {
+  assign(items, dropped).values().map(id => Int(id.number))
 }
 
 test "the first deck keeps a number, and the others count on from the highest in any deck" {
@@ -20,6 +20,6 @@ test "after the highest number that fits, the gaps are used" {
 }
 
 test "a point that's joined to another collides with nothing" {
-  joins = Map.of_pairs([(point(1, 5), point(0, 1))])
-  expect new_numbers([point(0, 1), point(1, 5), point(2, 5)], joins) == [1, 5]
+  dropped = Set.of([point(1, 5)])
+  expect new_numbers([point(0, 1), point(1, 5), point(2, 5)], dropped) == [1, 5]
 }

@@ -136,7 +136,8 @@ fn map_row(assembly: Assembly, item: Item) -> List<Text> {
     and result[1] == item.id.kind.name
   claim parsed_int(result[2]) == item.id.number
   claim parsed_int(result[3]) == assembly.new_id(item).number
-  claim if assembly.joins.get(item) is some(kept) {
+  claim if assembly.point_joins.survivors.has(item) or assembly.set_joins.survivors.has(item) {
+    kept = assembly.becomes(item)
     result[4] == "joined"
       and result[5] == assembly.decks[kept.deck].name
       and parsed_int(result[6]) == kept.id.number
@@ -145,8 +146,9 @@ fn map_row(assembly: Assembly, item: Item) -> List<Text> {
   }
 
   new = assembly.new_id(item)
-  change: List<Text> = if assembly.joins.get(item) is some(kept) {
-    ["joined", assembly.decks[kept.deck].name, "{kept.id.number}"]
+  survivor = assembly.survivor(item)
+  change: List<Text> = if survivor != item {
+    ["joined", assembly.decks[survivor.deck].name, "{survivor.id.number}"]
   } else {
     [if new == item.id { "kept" } else { "renumbered" }, "", ""]
   }

@@ -1,11 +1,14 @@
 import ./decks
 import ./ids { Id }
+import ./joins { PointJoins }
 
 const strut = "$ a strut\nGRID,1\nGRID,2,,1.2345678\nCROD,1,,1,2\nPROD,1,1,.5\nMAT1,1,7.+10\nSPC1,1,3,1,THRU,9\n"
 const ballast = "GRID,2\nGRID,3\nCONM2,1,2,,9.\nPBUSH,5\n$ the end\n"
 
-fn assembly(joins: Map<Item, Item>) -> Assembly {
-  Assembly.new([decks.parse("ballast", ballast), decks.parse("strut", strut)], joins)
+fn assembly(survivors: Map<Item, Item>) -> Assembly {
+  Assembly.new([decks.parse("ballast", ballast), decks.parse("strut", strut)], PointJoins {
+    survivors,
+  })
 }
 
 test "references follow what was renumbered" {
@@ -60,8 +63,7 @@ test "a joined point is left out, and the map says what took its place" {
 test "faces are renumbered too, and long ones take several lines" {
   var panel = "$FACE rim 1 THRU 99\n"
   for number in 1..=60 { panel.add("GRID,{number}\n") }
-  joined =
-    joined_deck(Assembly.new([decks.parse("ballast", ballast), decks.parse("panel", panel)], Map()))
+  joined = joined_deck(Assembly.new([decks.parse("ballast", ballast), decks.parse("panel", panel)]))
 
   expect joined.contains("\n$FACE panel:rim 1 61 62 4 5 ")
   expect joined.split('\n').all(line => line.size <= 80)
@@ -73,6 +75,6 @@ test "faces are renumbered too, and long ones take several lines" {
 // The claim on joined_deck would be met by just one of them.
 test "two identical loads are both written, since they add up" {
   deck = decks.parse("a", "GRID,1\n" + "FORCE,1,1,,5.,1.\n".repeat(2))
-  expect joined_deck(Assembly.new([deck], Map()))
+  expect joined_deck(Assembly.new([deck]))
     .ends_with("FORCE   1       1               5.      1.\n".repeat(2) + "ENDDATA\n")
 }

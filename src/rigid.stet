@@ -1,32 +1,32 @@
 // A rigid element makes some components of its points depend on others. A solver rejects a
 // component that's dependent twice, so joining mustn't bring that about.
 import ./cards { Card, Field }
-import ./chains
 import ./decks { Deck }
 import ./ids { Id, Item }
+import ./joins { PointJoins }
 import ./places
 import ./refusals { Refusal }
 
 // The element is in the point's own deck.
 pub data Dependence { element: Id, point: Item, component: u8 }
 
-pub fn check_compatible(models: [Deck], joins: Map<Item, Item>) {
-  claim succeeds == are_compatible(models, joins)
+pub fn check_compatible(models: [Deck], point_joins: PointJoins) {
+  claim succeeds == are_compatible(models, point_joins)
 
-  found = find_dependences(models, chains.all_joined(joins))
+  found = find_dependences(models, point_joins.all_joined())
   var firsts = Map<(Item, u8), Dependence>()
   for at, dependence in found {
     invariant every done in found[..at] {
-      firsts.get((joins.get(done.point) else done.point, done.component)) is some(earliest)
+      firsts.get((point_joins.becomes(done.point), done.component)) is some(earliest)
         and earliest.point.deck == done.point.deck
     }
 
     invariant every (point, component), earliest in firsts {
       is_dependent(models, earliest.point, component)
-        and (joins.get(earliest.point) else earliest.point) == point
+        and point_joins.becomes(earliest.point) == point
     }
 
-    kept = joins.get(dependence.point) else dependence.point
+    kept = point_joins.survivor(dependence.point)
     first = firsts.get_or_insert((kept, dependence.component), dependence)
 
     // An overlap within one deck was there before, and is left to its team.
@@ -35,23 +35,24 @@ pub fn check_compatible(models: [Deck], joins: Map<Item, Item>) {
 }
 
 // Returns a dependence for each component of a joined point that has any.
-pub fn by_kept_point(models: [Deck], joins: Map<Item, Item>) -> Map<(Item, u8), Dependence> {
-  claim are_by_kept_point(result, models, joins)
+pub fn by_kept_point(models: [Deck], point_joins: PointJoins) -> Map<(Item, u8), Dependence> {
+  claim are_by_kept_point(result, models, point_joins)
   claim every point: Item, component: u8 {
-    if is_dependent(models, point, component) and (joins.has(point) or joins.values().has(point)) {
-      result.has((joins.get(point) else point, component))
+    if is_dependent(models, point, component)
+        and (point_joins.survivors.has(point) or point_joins.survivors.values().has(point)) {
+      result.has((point_joins.becomes(point), component))
     }
   }
 
-  found = find_dependences(models, chains.all_joined(joins))
+  found = find_dependences(models, point_joins.all_joined())
   var dependences = Map<(Item, u8), Dependence>()
   for at, dependence in found {
-    invariant are_by_kept_point(dependences, models, joins)
+    invariant are_by_kept_point(dependences, models, point_joins)
     invariant every done in found[..at] {
-      dependences.has((joins.get(done.point) else done.point, done.component))
+      dependences.has((point_joins.becomes(done.point), done.component))
     }
 
-    kept = joins.get(dependence.point) else dependence.point
+    kept = point_joins.survivor(dependence.point)
     dependences[(kept, dependence.component)] = dependence
   }
 
@@ -141,11 +142,11 @@ fn overconstrained(models: [Deck], a: Dependence, b: Dependence) -> Refusal {
 }
 
 // No component of a point of the joined deck is dependent in rigid elements of two decks.
-pub spec fn are_compatible(models: [Deck], joins: Map<Item, Item>) -> Bool {
+pub spec fn are_compatible(models: [Deck], point_joins: PointJoins) -> Bool {
   every a: Item, b: Item, component: u8 {
     if is_dependent(models, a, component)
         and is_dependent(models, b, component)
-        and (joins.get(a) else a) == (joins.get(b) else b) {
+        and point_joins.makes_one(a, b) {
       a.deck == b.deck
     }
   }
@@ -188,11 +189,10 @@ spec fn has_um_before(card: Card, end: Int) -> Bool {
 spec fn are_by_kept_point(
   dependences: Map<(Item, u8), Dependence>,
   models: [Deck],
-  joins: Map<Item, Item>,
+  point_joins: PointJoins,
 ) -> Bool {
   every (kept, component), found in dependences {
-    is_dependent(models, found.point, component)
-      and (joins.get(found.point) else found.point) == kept
+    is_dependent(models, found.point, component) and point_joins.becomes(found.point) == kept
   }
 }
 

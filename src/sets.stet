@@ -2,15 +2,16 @@
 import ./chains { Collapsed, Pair }
 import ./decks { Deck }
 import ./ids { Item }
+import ./joins { SetJoins }
 import ./refusals { Refusal }
 
-// Returns each set that gives up its number, with the set whose number it takes.
-pub fn join(models: [Deck], pairs: [Pair]) -> Map<Item, Item> {
+// A set that gives way takes the number of its survivor.
+pub fn join(models: [Deck], pairs: [Pair]) -> SetJoins {
   proved require every pair in pairs { are_sets_of_one_kind(models, pair.left, pair.right) }
 
   // The two sets of each pair become one, and no others do unless a chain of pairs links them.
   claim if succeeds {
-    chains.joins_each(result, pairs) and chains.follows_pairs(result, pairs)
+    chains.joins_each(result, pairs) and chains.follows_pairs(result.survivors, pairs)
   }
 
   // No two sets of one deck become one.
@@ -18,10 +19,10 @@ pub fn join(models: [Deck], pairs: [Pair]) -> Map<Item, Item> {
 
   // The earliest deck's set stands for the others, and none of them is a combination.
   claim if succeeds {
-    every joined, kept in result {
+    every joined, kept in result.survivors {
       are_sets_of_one_kind(models, joined, kept)
         and kept.deck < joined.deck
-        and not result.has(kept)
+        and not result.survivors.has(kept)
         and not is_combination(models, joined)
         and not is_combination(models, kept)
     }

@@ -1,9 +1,9 @@
 // An SPC or an SPC1 holds components of points. At a joined point, that may clash with what another
 // deck does with the same components.
 import ./cards { Card, Field }
-import ./chains
 import ./decks { Deck }
 import ./ids { Item }
+import ./joins { PointJoins, SetJoins }
 import ./numbers
 import ./places
 import ./refusals { Refusal }
@@ -15,20 +15,22 @@ pub data Hold { set: Item, point: Item, component: u8, value: Text }
 // One deck holds a component that another's rigid element makes dependent.
 pub data Clash { hold: Hold, dependence: Dependence }
 
-pub fn check_values(models: [Deck], points: Map<Item, Item>, sets: Map<Item, Item>) {
-  claim succeeds == values_agree(models, points, sets)
+pub fn check_values(models: [Deck], point_joins: PointJoins, set_joins: SetJoins) {
+  claim succeeds == values_agree(models, point_joins, set_joins)
 
-  if sets.is_empty() { return }
+  if set_joins.is_empty() { return }
 
-  holds = find_holds(models, chains.all_joined(points))
-  groups = holds.group_by(hold => hold.place(points, sets))
+  holds = find_holds(models, point_joins.all_joined())
+  groups = holds.group_by(hold => hold.place(point_joins, set_joins))
   prove every hold in holds {
-    groups.get(hold.place(points, sets)) is some(group) and group.has(hold)
+    groups.get(hold.place(point_joins, set_joins)) is some(group) and group.has(hold)
   }
 
   for _, group in groups {
     if find_conflict(group) is some((a, b)) {
-      prove holds.has(a) and holds.has(b) and a.place(points, sets) == b.place(points, sets)
+      prove holds.has(a)
+        and holds.has(b)
+        and a.place(point_joins, set_joins) == b.place(point_joins, set_joins)
       prove is_held(models, a) and is_held(models, b)
       fail conflicting(models, a, b)
     }
@@ -36,14 +38,14 @@ pub fn check_values(models: [Deck], points: Map<Item, Item>, sets: Map<Item, Ite
 
   prove every a in holds {
     every b in holds {
-      a.place(points, sets) != b.place(points, sets) or not conflict(a, b)
+      a.place(point_joins, set_joins) != b.place(point_joins, set_joins) or not conflict(a, b)
     }
   }
 }
 
 // Returns the set, the point and the component that a hold has in the joined deck.
-fn Hold.place(self, points: Map<Item, Item>, sets: Map<Item, Item>) -> (Item, Item, u8) {
-  (sets.get(@set) else @set, points.get(@point) else @point, @component)
+fn Hold.place(self, point_joins: PointJoins, set_joins: SetJoins) -> (Item, Item, u8) {
+  (set_joins.survivor(@set), point_joins.survivor(@point), @component)
 }
 
 // Once there are two decks' holds to compare with, every hold meets one of another deck's.
@@ -82,15 +84,15 @@ fn conflicting(models: [Deck], a: Hold, b: Hold) -> Refusal {
 // Refuses a clash in a joined set, and returns the rest, since nobody may ever select their sets.
 pub fn check_dependence(
   models: [Deck],
-  points: Map<Item, Item>,
-  sets: Map<Item, Item>,
+  point_joins: PointJoins,
+  set_joins: SetJoins,
 ) -> List<Clash> {
-  proved require rigid.are_compatible(models, points)
-  claim succeeds == joined_sets_avoid_dependents(models, points, sets)
-  claim if succeeds { lists_clashes(result, models, points) }
+  proved require rigid.are_compatible(models, point_joins)
+  claim succeeds == joined_sets_avoid_dependents(models, point_joins, set_joins)
+  claim if succeeds { lists_clashes(result, models, point_joins) }
 
-  clashes = find_clashes(models, points)
-  joined_sets = chains.all_joined(sets)
+  clashes = find_clashes(models, point_joins)
+  joined_sets = set_joins.all_joined()
   if clashes.first_where(clash => joined_sets.has(clash.hold.set)) is some(clash) {
     fail Refusal { message: clash.describe(models) }
   }
@@ -98,28 +100,27 @@ pub fn check_dependence(
   clashes
 }
 
-fn find_clashes(models: [Deck], points: Map<Item, Item>) -> List<Clash> {
+fn find_clashes(models: [Deck], point_joins: PointJoins) -> List<Clash> {
   // So any one of a component's dependences tells which deck they're all from.
-  proved require rigid.are_compatible(models, points)
-  claim lists_clashes(result, models, points)
+  proved require rigid.are_compatible(models, point_joins)
+  claim lists_clashes(result, models, point_joins)
 
   if not models.any(model => model.cards.any(card => card.card_type.is_rigid())) { return [] }
 
-  holds = find_holds(models, chains.all_joined(points))
+  holds = find_holds(models, point_joins.all_joined())
   if holds.is_empty() { return [] }
 
-  dependences = rigid.by_kept_point(models, points)
+  dependences = rigid.by_kept_point(models, point_joins)
   var clashes = List<Clash>()
   for at, hold in holds {
-    invariant every clash in clashes { is_clashing(models, points, clash.hold) }
+    invariant every clash in clashes { is_clashing(models, point_joins, clash.hold) }
     invariant every done in holds[..at] {
-      if is_clashing(models, points, done) {
+      if is_clashing(models, point_joins, done) {
         any clash in clashes { clash.hold == done }
       }
     }
 
-    dependence =
-      dependences.get((points.get(hold.point) else hold.point, hold.component)) else continue
+    dependence = dependences.get((point_joins.survivor(hold.point), hold.component)) else continue
     if dependence.point.deck != hold.point.deck { clashes.push(Clash { hold, dependence }) }
   }
 
@@ -189,14 +190,14 @@ fn holds_on(deck: Size, card: Card, points: Set<Item>) -> List<Hold> {
 }
 
 // No two decks hold one component of one point at different values in one set.
-pub spec fn values_agree(models: [Deck], points: Map<Item, Item>, sets: Map<Item, Item>) -> Bool {
+pub spec fn values_agree(models: [Deck], point_joins: PointJoins, set_joins: SetJoins) -> Bool {
   every a: Hold, b: Hold {
     if is_held(models, a)
         and is_held(models, b)
         and a.point.deck != b.point.deck
         and a.component == b.component
-        and (points.get(a.point) else a.point) == (points.get(b.point) else b.point)
-        and (sets.get(a.set) else a.set) == (sets.get(b.set) else b.set) {
+        and point_joins.makes_one(a.point, b.point)
+        and set_joins.makes_one(a.set, b.set) {
       amount(a.value) == amount(b.value)
     }
   }
@@ -204,28 +205,28 @@ pub spec fn values_agree(models: [Deck], points: Map<Item, Item>, sets: Map<Item
 
 pub spec fn joined_sets_avoid_dependents(
   models: [Deck],
-  points: Map<Item, Item>,
-  sets: Map<Item, Item>,
+  point_joins: PointJoins,
+  set_joins: SetJoins,
 ) -> Bool {
   every hold: Hold {
-    if is_clashing(models, points, hold) {
-      every joined, kept in sets { hold.set != joined and hold.set != kept }
+    if is_clashing(models, point_joins, hold) {
+      every joined, kept in set_joins.survivors { hold.set != joined and hold.set != kept }
     }
   }
 }
 
-spec fn lists_clashes(clashes: [Clash], models: [Deck], points: Map<Item, Item>) -> Bool {
-  (every clash in clashes { is_clashing(models, points, clash.hold) }) and every hold: Hold {
-    if is_clashing(models, points, hold) {
+spec fn lists_clashes(clashes: [Clash], models: [Deck], point_joins: PointJoins) -> Bool {
+  (every clash in clashes { is_clashing(models, point_joins, clash.hold) }) and every hold: Hold {
+    if is_clashing(models, point_joins, hold) {
       any clash in clashes { clash.hold == hold }
     }
   }
 }
 
-spec fn is_clashing(models: [Deck], points: Map<Item, Item>, hold: Hold) -> Bool {
+spec fn is_clashing(models: [Deck], point_joins: PointJoins, hold: Hold) -> Bool {
   is_held(models, hold) and any other: Item {
     other.deck != hold.point.deck
-      and (points.get(other) else other) == (points.get(hold.point) else hold.point)
+      and point_joins.makes_one(other, hold.point)
       and rigid.is_dependent(models, other, hold.component)
   }
 }
