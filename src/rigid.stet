@@ -13,32 +13,17 @@ pub data Dependence { element: Id, point: Item, component: u8 }
 pub fn check_compatible(models: [Deck], point_joins: PointJoins) {
   claim succeeds == are_compatible(models, point_joins)
 
-  found = find_dependences(models, point_joins.all_joined())
-  var firsts = Map<(Item, u8), Dependence>()
-  for at, dependence in found {
-    invariant every done in found[..at] {
-      firsts.get((point_joins.becomes(done.point), done.component)) is some(earliest)
-        and earliest.point.deck == done.point.deck
-    }
-
-    invariant every (point, component), earliest in firsts {
-      is_dependent(models, earliest.point, component)
-        and point_joins.becomes(earliest.point) == point
-    }
-
-    kept = point_joins.survivor(dependence.point)
-    first = firsts.get_or_insert((kept, dependence.component), dependence)
-
-    // An overlap within one deck was there before, and is left to its team.
-    if first.point.deck != dependence.point.deck { fail overconstrained(models, dependence, first) }
-  }
+  _ = by_kept_point(models, point_joins)
 }
 
-// Returns a dependence for each component of a joined point that has any.
+// Returns the last dependence of each component of a joined point that has any. It refuses a
+// component that has them in two decks.
 pub fn by_kept_point(models: [Deck], point_joins: PointJoins) -> Map<(Item, u8), Dependence> {
-  claim are_by_kept_point(result, models, point_joins)
+  claim succeeds == are_compatible(models, point_joins)
+  claim if succeeds { are_by_kept_point(result, models, point_joins) }
   claim every point: Item, component: u8 {
-    if is_dependent(models, point, component)
+    if succeeds
+        and is_dependent(models, point, component)
         and (point_joins.survivors.has(point) or point_joins.survivors.values().has(point)) {
       result.has((point_joins.becomes(point), component))
     }
@@ -49,14 +34,28 @@ pub fn by_kept_point(models: [Deck], point_joins: PointJoins) -> Map<(Item, u8),
   for at, dependence in found {
     invariant are_by_kept_point(dependences, models, point_joins)
     invariant every done in found[..at] {
-      dependences.has((point_joins.becomes(done.point), done.component))
+      dependences.get(done.place(point_joins)) is some(last) and last.point.deck == done.point.deck
     }
 
-    kept = point_joins.survivor(dependence.point)
-    dependences[(kept, dependence.component)] = dependence
+    place = dependence.place(point_joins)
+    edit last = dependences.get_or_insert(place, dependence)
+
+    // An overlap within one deck was there before, and is left to its team.
+    if last.point.deck != dependence.point.deck {
+      first = found.first_where(other => other.place(point_joins) == place)
+        else panic("this one is there")
+      fail overconstrained(models, dependence, first)
+    }
+
+    last = dependence
   }
 
   dependences
+}
+
+// Returns the point and the component that a dependence has in the joined deck.
+fn Dependence.place(self, point_joins: PointJoins) -> (Item, u8) {
+  (point_joins.survivor(@point), @component)
 }
 
 fn find_dependences(models: [Deck], points: Set<Item>) -> List<Dependence> {

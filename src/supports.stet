@@ -103,7 +103,7 @@ pub fn check_dependence(
 fn find_clashes(models: [Deck], point_joins: PointJoins) -> List<Clash> {
   // So any one of a component's dependences tells which deck they're all from.
   proved require rigid.are_compatible(models, point_joins)
-  claim lists_clashes(result, models, point_joins)
+  claim succeeds and lists_clashes(result, models, point_joins)
 
   if not models.any(model => model.cards.any(card => card.card_type.is_rigid())) { return [] }
 
