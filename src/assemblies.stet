@@ -82,7 +82,7 @@ pub fn Assembly.new(
 
   dropped = Set.of(point_joins.survivors.keys() + set_joins.survivors.keys())
   numbers = numbering.assign(items, dropped)
-  repeated_gravity = Set.of(gravity.find_repeats(models, set_joins).keys())
+  repeated_gravity = gravity.find_repeats(models, set_joins)
   Assembly { decks: models, point_joins, set_joins, numbers, repeated_gravity }
 }
 

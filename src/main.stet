@@ -56,7 +56,7 @@ fn run(options: Options) {
         and (any sets.join(_, pairs) returned set_joins {
           saved.has_joins(joined.joins, set_joins)
             and gravity.repeats_agree(models, set_joins)
-            and gravity.no_load_gains_more(models, set_joins)
+            and gravity.no_load_adds_to_own(models, set_joins)
             and supports.values_agree(models, joined.joins, set_joins)
             and supports.joined_sets_avoid_dependents(models, joined.joins, set_joins)
             and pairings.parse_sets(models, :load, options.loads) returns loads
@@ -90,7 +90,7 @@ fn run(options: Options) {
     + pairings.parse_sets(models, :constraint, options.constraints)
   joined = joining.join(models, declared, widest_gap(options.tolerance))
   set_joins = sets.join(models, pairs)
-  gravity.check(models, set_joins)
+  gaining_loads = gravity.check(models, set_joins)
   supports.check_values(models, joined.joins, set_joins)
   clashes = supports.check_dependence(models, joined.joins, set_joins)
   assembly = Assembly.new(models, joined.joins, set_joins) catch OutOfNumbers(e) {
@@ -107,10 +107,7 @@ fn run(options: Options) {
   for seam in joined.seams { messages.report_seam(assembly.decks, seam) }
   messages.warn_of_renumbered_sets(assembly)
   messages.warn_of_clashes(assembly.decks, clashes)
-  messages.warn_of_gained_gravity(
-    assembly.decks,
-    gravity.find_loads_gaining_several(assembly.decks, set_joins),
-  )
+  messages.warn_of_gained_gravity(assembly.decks, gaining_loads)
 }
 
 fn main() -> u8 {
