@@ -15,6 +15,7 @@ pub type Deck {
   pub readonly skipped_lines: Int,
 }
   claim every card in @cards { is_resolved(card, @definitions) }
+  claim every card in @cards { card.id.kind == card.card_type.defines }
   // An identifier leads to a card that defines it, which is the only one unless it's a set's.
   claim every id, at in @definitions { at < @cards.size and @cards[at].id == id }
   claim every at, card in @cards {

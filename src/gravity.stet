@@ -33,7 +33,18 @@ pub fn check(models: [Deck], set_joins: SetJoins) -> List<Item> {
   if set_joins.is_empty() { return [] }
 
   census = Census.new(models, set_joins)
-  for set, kept in census.repeats() { check_agrees(models, set, kept) }
+  repeats = census.repeats()
+  for set, kept in repeats { check_agrees(models, set, kept) }
+
+  // No two sets of one deck are joined, so only one set can stand for a repeat.
+  prove every set: Item, kept: Item {
+    if has_gravity(models, set)
+        and precedes(models, set_joins, kept, set)
+        and not is_repeat(models, set_joins, kept) {
+      repeats.get(set) == kept
+    }
+  }
+
   census.check_loads()
 }
 

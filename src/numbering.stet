@@ -12,7 +12,9 @@ pub fn assign(items: [Item], dropped: Set<Item>) -> Map<Item, Id> {
   }
 
   claim if succeeds {
-    every item, id in result { id.kind == item.id.kind and not dropped.has(item) }
+    every item, id in result {
+      items.has(item) and id.kind == item.id.kind and not dropped.has(item)
+    }
   }
 
   // No two things get one number.

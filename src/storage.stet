@@ -80,6 +80,8 @@ fn write_output(path: Path, contents: [u8]) { io.save_or_print(path, add => add(
 // Until a file exists, two names for it can look different, as when one is a link to the other.
 // A pipe can take both outputs.
 pub fn check_both_saved(out: Path, map: Path) {
+  claim if fails Failure(failure) { failure.cause is :unwritable }
+
   if io.is_same_file(out, map) and io.stat(out)?.kind is some(:file) {
     message = "--out and --map turned out to be the same file, so the map was lost"
     fail Failure { cause: :unwritable, message }
