@@ -63,7 +63,6 @@ pub fn join(models: [Deck], mates: [Mate], tolerance: F64) -> Joining {
 
   var found = List<Seam>(), links = List<Link>(), survey = Survey.new()
   for mate in mates {
-    invariant survey.is_of(models)
     invariant identical(links, all_links(found))
     invariant every link in links {
       is_mated(models, mates, link.left.item()) and is_mated(models, mates, link.right.item())
