@@ -234,5 +234,11 @@ Others draw loads and supports, elements of every shape, points and cards near t
 systems, and gaps at the tolerance.
 
 ## Changing the program
+`run` in [src/main.stet](src/main.stet) takes the steps of a join in order, and each module begins by
+saying what it's for. A module's own tests are beside it. The tests that run the whole command are in
+src/command/, by subject, and those whose names start with `drawn_` compare it with a model on random
+decks. The scripts in test/ run the built program on the lander, on large decks and on pipes and links.
+
 To add a type of card, give it a row in [src/card_types.stet](src/card_types.stet), and one in
-[src/teams.tests](src/teams.tests) so that the tests draw it.
+[src/teams.tests](src/teams.tests) so that the tests draw it. If the program has to look at one of its
+fields, name that field's place in [src/places.stet](src/places.stet).
