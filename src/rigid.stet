@@ -34,16 +34,16 @@ pub fn by_kept_point(models: [Deck], point_joins: PointJoins) -> Map<(Item, u8),
   for at, dependence in found {
     invariant are_by_kept_point(dependences, models, point_joins)
     invariant every done in found[..at] {
-      dependences.get(done.place(point_joins)) is some(last) and last.point.deck == done.point.deck
+      dependences.get(done.key(point_joins)) is some(last) and last.point.deck == done.point.deck
     }
 
-    place = dependence.place(point_joins)
-    edit last = dependences.get_or_insert(place, dependence)
+    key = dependence.key(point_joins)
+    edit last = dependences.get_or_insert(key, dependence)
 
     // An overlap within one deck was there before, and is left to its team.
     if last.point.deck != dependence.point.deck {
-      first = found.first_where(other => other.place(point_joins) == place)
-        else panic("this one is there")
+      first = found.first_where(other => other.key(point_joins) == key)
+        else panic("the last one has this key")
       fail overconstrained(models, dependence, first)
     }
 
@@ -54,7 +54,7 @@ pub fn by_kept_point(models: [Deck], point_joins: PointJoins) -> Map<(Item, u8),
 }
 
 // Returns the point and the component that a dependence has in the joined deck.
-fn Dependence.place(self, point_joins: PointJoins) -> (Item, u8) {
+fn Dependence.key(self, point_joins: PointJoins) -> (Item, u8) {
   (point_joins.survivor(@point), @component)
 }
 

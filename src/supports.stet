@@ -21,16 +21,16 @@ pub fn check_values(models: [Deck], point_joins: PointJoins, set_joins: SetJoins
   if set_joins.is_empty() { return }
 
   holds = find_holds(models, point_joins.all_joined())
-  groups = holds.group_by(hold => hold.place(point_joins, set_joins))
+  groups = holds.group_by(hold => hold.key(point_joins, set_joins))
   prove every hold in holds {
-    groups.get(hold.place(point_joins, set_joins)) is some(group) and group.has(hold)
+    groups.get(hold.key(point_joins, set_joins)) is some(group) and group.has(hold)
   }
 
   for _, group in groups {
     if find_conflict(group) is some((a, b)) {
       prove holds.has(a)
         and holds.has(b)
-        and a.place(point_joins, set_joins) == b.place(point_joins, set_joins)
+        and a.key(point_joins, set_joins) == b.key(point_joins, set_joins)
       prove is_held(models, a) and is_held(models, b)
       fail conflicting(models, a, b)
     }
@@ -38,13 +38,13 @@ pub fn check_values(models: [Deck], point_joins: PointJoins, set_joins: SetJoins
 
   prove every a in holds {
     every b in holds {
-      a.place(point_joins, set_joins) != b.place(point_joins, set_joins) or not conflict(a, b)
+      a.key(point_joins, set_joins) != b.key(point_joins, set_joins) or not conflict(a, b)
     }
   }
 }
 
 // Returns the set, the point and the component that a hold has in the joined deck.
-fn Hold.place(self, point_joins: PointJoins, set_joins: SetJoins) -> (Item, Item, u8) {
+fn Hold.key(self, point_joins: PointJoins, set_joins: SetJoins) -> (Item, Item, u8) {
   (set_joins.survivor(@set), point_joins.survivor(@point), @component)
 }
 
